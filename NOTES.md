@@ -1,0 +1,31 @@
+# Notes
+
+## Open questions
+1. **What do real hubs send?** SPEC.md gives no byte layout, so this project defines one. It adds a
+   hub id to the header, and an interval for each sensor, since samples need times of their own.
+2. **Which batch is a hub's "previous" one?** Here it's the hub's last *accepted* batch, taking the
+   files in order of name, so that a damaged header can't shut out the good ones after it. But a
+   well-formed batch that's dated far in the future does shut them out, until its file is removed.
+3. **What if a sensor gets two samples for one time,** as from a repeated upload? A series can't hold
+   both, and an accepted sample can't be dropped. So the later batch is rejected whole, even if the
+   values agree. That's a reason to reject that SPEC.md doesn't list.
+4. **Are sensor ids unique in the building?** Here they are: two hubs that report sensor 7 feed one
+   series.
+
+## Rules that must always hold
+1. A batch gives no samples if a sensor's range runs past the payload, two ranges overlap, or a count
+   is zero.
+2. A batch gives no samples if its base time is before that of the same hub's previous batch.
+3. Every accepted sample is in exactly one series, its own sensor's, with the value that the hub
+   sent. No later batch changes it, and a series holds nothing else.
+4. Each series is strictly increasing in time.
+5. No batch is lost silently. It's merged whole, or it changes nothing and is listed with a reason,
+   and a batch with nothing wrong is never rejected.
+
+## Other rules
+- A base time equal to the previous batch's isn't "before" it.
+- A header that lists no sensors has a count of zero, and is rejected.
+- Ranges may touch, leave gaps, come in any order and start at an odd offset. Payload bytes outside
+  every range are ignored.
+- A NaN or an infinity is a sample like any other.
+- A batch with several faults is listed once, with the first that's found.
