@@ -1,0 +1,3 @@
+module hubheader
+
+go 1.16
