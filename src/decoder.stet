@@ -1,0 +1,34 @@
+// Asks the Go module in hubheader/ what a batch's header says. decoder.go answers the port.
+
+// Where one sensor's samples are, and how far apart in time.
+pub data Entry {
+  sensor: u32,
+  offset: u32,  // in bytes, from the start of the payload
+  count: u16,
+  interval: u16,  // in seconds
+}
+
+pub data Header {
+  hub: u32,
+  base: u32,  // the time of each sensor's first sample, in seconds since 1970
+  entries: List<Entry>,
+  payload_start: Size,
+}
+
+pub type Undecodable = not_a_batch | truncated | unknown_version(u16)
+
+Undecodable is Shown {
+  fn text(self) -> Text {
+    match self {
+      :not_a_batch => "it isn't a hub batch"
+      :truncated => "its header is cut short"
+      :unknown_version(version) => "its format version, {version}, is unknown"
+    }
+  }
+}
+
+pub port Decoder {
+  decode(batch: [u8]) readonly -> Header fails Undecodable
+    // Every offset is measured from here. No file can break this, only a fault in the Go code.
+    guarded claim if succeeds { result.payload_start <= batch.size }
+}
