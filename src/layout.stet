@@ -1,0 +1,99 @@
+// Decides whether a decoded header's counts, offsets and intervals are possible.
+import ./decoder { Entry }
+
+pub const sample_size = 2
+
+pub type Fault =
+  | no_sensors
+  | zero_count(sensor: u32)
+  | past_payload(sensor: u32, end: Int, payload_size: Int)
+  | zero_interval(sensor: u32)
+  | repeated_sensor(sensor: u32)
+  | overlap(first: u32, second: u32)
+
+Fault is Shown {
+  fn text(self) -> Text {
+    match self {
+      :no_sensors => "it lists no sensors"
+      :zero_count(sensor) => "sensor {sensor} has a count of zero"
+      :past_payload(sensor, end, payload_size) =>
+        "sensor {sensor}'s range runs past the payload (it needs {end} bytes of {payload_size})"
+      :zero_interval(sensor) => "sensor {sensor} has several samples but an interval of zero"
+      :repeated_sensor(sensor) => "sensor {sensor} is listed twice"
+      :overlap(first, second) => "the ranges of sensors {first} and {second} overlap"
+    }
+  }
+}
+
+pub spec fn is_possible(entries: [Entry], payload_size: Int) -> Bool {
+  entries.size > 0
+    and entries.all(entry => is_possible_alone(entry, payload_size))
+    and entries.all_distinct(entry => entry.sensor)
+    and are_apart(entries)
+}
+
+spec fn is_possible_alone(entry: Entry, payload_size: Int) -> Bool {
+  entry.count > 0
+    and entry.offset + 2 * entry.count <= payload_size
+    and (entry.interval > 0 or entry.count == 1)
+}
+
+spec fn are_apart(entries: [Entry]) -> Bool {
+  every i in 0..entries.size {
+    every j in 0..i { is_apart(entries[j], entries[i]) }
+  }
+}
+
+spec fn is_apart(a: Entry, b: Entry) -> Bool {
+  a.offset + 2 * a.count <= b.offset or b.offset + 2 * b.count <= a.offset
+}
+
+pub fn check(entries: [Entry], payload_size: Size) {
+  claim succeeds == is_possible(entries, payload_size)
+
+  if entries.is_empty() { fail Fault.no_sensors }
+  for entry in entries { check_alone(entry, payload_size) }
+  check_no_repeat(entries)
+  check_no_overlap(entries)
+}
+
+fn check_alone(entry: Entry, payload_size: Size) {
+  claim succeeds == is_possible_alone(entry, payload_size)
+
+  if entry.count == 0 { fail Fault.zero_count(entry.sensor) }
+  if range_end(entry) > payload_size {
+    fail Fault.past_payload(entry.sensor, range_end(entry), payload_size)
+  }
+
+  if entry.interval == 0 and entry.count > 1 { fail Fault.zero_interval(entry.sensor) }
+}
+
+// A sensor that's listed twice would have two samples at the base time.
+fn check_no_repeat(entries: [Entry]) {
+  claim succeeds == entries.all_distinct(entry => entry.sensor)
+
+  var seen = Set<u32>()
+  for at, entry in entries {
+    invariant every sensor in seen {
+      any i in 0..at { entries[i].sensor == sensor }
+    }
+
+    if seen.has(entry.sensor) { fail Fault.repeated_sensor(entry.sensor) }
+    seen.add(entry.sensor)
+  }
+}
+
+// A header can list 65,535 sensors, so this sorts them and compares only neighbors.
+fn check_no_overlap(entries: [Entry]) {
+  require entries.all(entry => entry.count > 0)
+  claim succeeds == are_apart(entries)
+
+  in_order = entries.sorted_by(entry => entry.offset)
+  for i in 1..in_order.size {
+    if range_end(in_order[i - 1]) > in_order[i].offset {
+      fail Fault.overlap(in_order[i - 1].sensor, in_order[i].sensor)
+    }
+  }
+}
+
+fn range_end(entry: Entry) -> Int { Int(entry.offset) + sample_size * Int(entry.count) }

@@ -1,0 +1,37 @@
+import ./fixtures { entry }
+
+test "ranges may touch, leave gaps, be odd and come in any order" {
+  check([entry(1, 0, 2), entry(2, 4, 1)], 6)
+  check([entry(1, 7, 1), entry(2, 1, 2)], 20)
+}
+
+test "each fault names its sensors" {
+  expect check([], 4) fails :no_sensors
+  expect check([entry(1, 0, 1), entry(2, 2, 0)], 4) fails :zero_count(2)
+  expect check([entry(1, 0, 1), entry(2, 3, 1)], 4) fails :past_payload(2, 5, 4)
+  expect check([entry(1, 0, 2, interval: 0)], 4) fails :zero_interval(1)
+  expect check([entry(1, 0, 1), entry(2, 2, 1), entry(1, 4, 1)], 6) fails :repeated_sensor(1)
+  expect check([entry(1, 3, 1), entry(2, 8, 1), entry(3, 0, 2)], 10) fails :overlap(3, 1)
+}
+
+test "a lone sample needs no interval" { check([entry(1, 0, 1, interval: 0)], 2) }
+
+test "the end of a range doesn't wrap around" {
+  expect check([entry(1, 0xffff_ffff, 0xffff)], 1 << 20) fails :past_payload(1, 0x1_0001_fffd, _)
+}
+
+test "three ranges pass exactly when each byte that they cover is theirs alone, and exists" {
+  first = entry(1, u32(each(0..7)), each(1, 2))
+  second = entry(2, u32(each(0..7)), each(1, 3))
+  entries = [first, second, entry(3, 4, 1)]
+  var owners = [0; 12]
+  for listed in entries {
+    for byte in 0..2 * Int(listed.count) { owners[listed.offset + byte] += 1 }
+  }
+
+  if owners.all(n => n <= 1) and owners[9..].all(n => n == 0) {
+    check(entries, 9)
+  } else {
+    expect check(entries, 9) fails :overlap(_, _) | :past_payload(_, _, _)
+  }
+}
