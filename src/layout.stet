@@ -32,7 +32,7 @@ pub spec fn is_possible(entries: [Entry], payload_size: Int) -> Bool {
     and are_apart(entries)
 }
 
-spec fn is_possible_alone(entry: Entry, payload_size: Int) -> Bool {
+pub spec fn is_possible_alone(entry: Entry, payload_size: Int) -> Bool {
   entry.count > 0
     and entry.offset + 2 * entry.count <= payload_size
     and (entry.interval > 0 or entry.count == 1)

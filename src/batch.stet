@@ -1,0 +1,60 @@
+// Pulls each sensor's samples out of a batch's payload.
+import half { F16 }
+import ./decoder { Decoder, Entry, Header }
+import ./layout
+
+// Seconds since 1970. A u32 base, plus a u16 count of u16 intervals, can't pass this limit.
+pub type Time = Int where 0 <= it < 1 << 33
+pub data Sample { time: Time, value: F16 }
+
+// The samples that one batch has for one sensor.
+pub type Run { pub readonly sensor: u32, pub readonly samples: List<Sample> }
+  claim @samples.all_distinct(sample => sample.time)
+
+// A batch whose header has passed the layout check.
+pub type Batch { pub readonly hub: u32, pub readonly base: u32, pub readonly runs: List<Run> }
+  claim @runs.all_distinct(run => run.sensor)
+
+pub fn Batch.decode(file: [u8]) -> Batch {
+  header = Decoder.decode(file)
+  Batch.extract(header, file[header.payload_start..])
+}
+
+fn Batch.extract(header: Header, payload: [u8]) -> Batch {
+  claim succeeds == layout.is_possible(header.entries, payload.size)
+  claim if succeeds {
+    result.hub == header.hub
+      and result.base == header.base
+      and result.runs.size == header.entries.size
+      and every i in 0..result.runs.size {
+        is_run_of(result.runs[i], header.entries[i], header.base, payload)
+      }
+  }
+
+  layout.check(header.entries, payload.size)
+  runs = header.entries.map(entry => read_run(entry, header.base, payload))
+  Batch { hub: header.hub, base: header.base, runs }
+}
+
+spec fn is_run_of(run: Run, entry: Entry, base: Int, payload: [u8]) -> Bool {
+  run.sensor == entry.sensor
+    and run.samples.size == entry.count
+    and entry.offset + 2 * entry.count <= payload.size
+    and every i in 0..run.samples.size {
+      run.samples[i].time == base + i * entry.interval
+        and run.samples[i].value.bits()
+          == 256 * payload[entry.offset + 2 * i] + payload[entry.offset + 2 * i + 1]
+    }
+}
+
+fn read_run(entry: Entry, base: u32, payload: [u8]) -> Run {
+  proved require layout.is_possible_alone(entry, payload.size)
+  claim is_run_of(result, entry, base, payload)
+
+  samples = List.filled_by(entry.count, i => {
+    bits = payload.be16(entry.offset + layout.sample_size * i) else panic("the range was checked")
+    Sample { time: base + i * entry.interval, value: F16.from_bits(bits) }
+  })
+
+  Run { sensor: entry.sensor, samples }
+}
