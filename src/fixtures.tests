@@ -1,4 +1,5 @@
 // Builds batch files for the tests, as a hub would.
+import half { F16 }
 import ./decoder { Entry }
 
 pub fn entry(sensor: u32, offset: u32, count: u16, interval: u16 = 60) -> Entry {
@@ -20,4 +21,15 @@ pub fn encode(hub: u32, base: u32, entries: [Entry], payload: [u8]) -> List<u8> 
 
   bytes.extend(payload)
   bytes
+}
+
+// Packs each sensor's values into the payload, one sensor after another.
+pub fn encode_runs(hub: u32, base: u32, runs: [(u32, List<F32>)], interval: u16 = 60) -> List<u8> {
+  var entries = List<Entry>(), payload = List<u8>()
+  for (sensor, values) in runs {
+    entries.push(entry(sensor, u32(payload.size), u16(values.size), interval))
+    for value in values { payload.put_be16(F16.from_f32(value).bits()) }
+  }
+
+  encode(hub, base, entries, payload)
 }
