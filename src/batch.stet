@@ -1,11 +1,14 @@
 // Pulls each sensor's samples out of a batch's payload.
 import half { F16 }
+import time
 import ./decoder { Decoder, Entry, Header }
 import ./layout
 
 // Seconds since 1970. A u32 base, plus a u16 count of u16 intervals, can't pass this limit.
 pub type Time = Int where 0 <= it < 1 << 33
 pub data Sample { time: Time, value: F16 }
+
+pub fn format_time(seconds: Time) -> Text { time.Timestamp.of(Moment.from_seconds(seconds)).text() }
 
 // The samples that one batch has for one sensor.
 pub type Run { pub readonly sensor: u32, pub readonly samples: List<Sample> }

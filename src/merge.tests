@@ -1,0 +1,43 @@
+import ./fixtures { encode_runs }
+
+// The samples are a minute apart.
+fn batch_of(hub: u32, base: u32, runs: [(u32, List<F32>)]) -> Batch {
+  Batch.decode(encode_runs(hub, base, runs))
+}
+
+fn Merged.readings(self, sensor: u32) -> List<(Int, F32)> {
+  found = @series.get(sensor) else return []
+  found.samples().map(sample => (Int(sample.time), sample.value.to_f32()))
+}
+
+test "two hubs feed one sensor's series, and each has its own previous batch" {
+  var merged = Merged.new()
+  merged.add(batch_of(1, 130, [(7, [3.0]), (8, [9.0])]))
+  merged.add(batch_of(2, 100, [(7, [1.0, 2.0])]))
+  expect merged.readings(7) == [(100, 1.0), (130, 3.0), (160, 2.0)]
+  expect merged.readings(8) == [(130, 9.0)]
+}
+
+test "a base time may equal the previous one, but not be before it" {
+  var merged = Merged.new()
+  merged.add(batch_of(1, 100, [(7, [1.0])]))
+  merged.add(batch_of(1, 100, [(8, [2.0])]))
+  expect merged.add(batch_of(1, 99, [(9, [3.0])])) fails :backward(1, 99, 100)
+  expect merged.series.keys() == [7, 8]
+}
+
+test "a clash on one sensor keeps the whole batch out" {
+  var merged = Merged.new()
+  merged.add(batch_of(1, 100, [(7, [1.0, 2.0])]))
+  expect merged.add(batch_of(1, 160, [(8, [3.0]), (7, [2.0, 4.0])])) fails :clash(7, 160)
+  expect merged.readings(7) == [(100, 1.0), (160, 2.0)] and merged.readings(8) == []
+}
+
+test "a refused batch doesn't become the hub's previous one" {
+  var merged = Merged.new()
+  merged.add(batch_of(1, 100, [(7, [1.0, 2.0])]))
+  expect merged.add(batch_of(1, 50, [(8, [1.0])])) fails :backward(1, 50, 100)
+  expect merged.add(batch_of(1, 60, [(8, [1.0])])) fails :backward(1, 60, 100)
+  expect merged.add(batch_of(1, 160, [(7, [1.0])])) fails :clash(7, 160)
+  merged.add(batch_of(1, 130, [(8, [1.0])]))
+}
