@@ -1,5 +1,7 @@
 // These tests run the real main, with the real Go decoder, on a simulated machine.
+import half { F16 }
 import server/scenarios { CommandResult, run_command, start_command, write_file }
+import ./decoder { Entry }
 import ./fixtures { encode, encode_runs, entry }
 
 const heading = "sensor,time,value\n"
@@ -83,5 +85,70 @@ test "a reader that goes away ends the command with 141" with scenarios {
     process = start_command("in")
     process.close_output()
     expect process.wait_for_exit(1m) == 141
+  })
+}
+
+// The model below follows the spec's words, and calls none of the program's code. Its numbers are
+// small, so that hubs, sensors, ranges and times often meet.
+type Few = u8 where it <= 2
+type Several = u8 where it <= 9
+data Listing { sensor: Few, offset: Several, count: Few, interval: Few }
+data Upload { hub: Few, base: Several, first: Listing, second: Listing? }
+data Row { sensor: u32, time: Int, bits: u16 }
+
+const model_payload_size = 12
+
+// Returns none if the header is impossible, whatever came before it.
+fn model_rows(base: Int, entries: [Entry], payload: [u8]) -> List<Row>? {
+  var rows = List<Row>(), used = Set<Int>()
+  for listed in entries {
+    if listed.count == 0 { return none }
+    for i in 0..Int(listed.count) {
+      at = listed.offset + 2 * i
+      if at + 1 >= payload.size or used.has(at) or used.has(at + 1) { return none }
+      used.extend([at, at + 1])
+      bits = u16(payload[at]) * 256 + payload[at + 1]
+      rows.push(Row { sensor: listed.sensor, time: base + i * listed.interval, bits })
+    }
+  }
+
+  rows
+}
+
+fn has_clash(rows: [Row]) -> Bool {
+  Set.of(rows.map(row => (row.sensor, row.time))).size < rows.size
+}
+
+test "the command agrees with a plain model" (uploads: List<Upload>) with scenarios {
+  var files = List<(Text, List<u8>)>(), rejected = List<Text>()
+  var accepted = List<Upload>(), rows = List<Row>()
+  for number, upload in uploads {
+    name = number.zero_pad(6)
+    listings = [some(upload.first), upload.second].filter_map(listing => listing)
+    entries = listings.map(it => entry(it.sensor, it.offset, it.count, it.interval))
+    payload = List.filled_by(model_payload_size, i => u8.wrap(number * model_payload_size + i))
+    files.push((name, encode(upload.hub, upload.base, entries, payload)))
+
+    is_backward = accepted.any(earlier => earlier.hub == upload.hub and upload.base < earlier.base)
+    if model_rows(upload.base, entries, payload) is some(added)
+        and not is_backward
+        and not has_clash(rows + added) {
+      rows += added
+      accepted.push(upload)
+    } else {
+      rejected.push("rejected {name}")
+    }
+  }
+
+  var stdout = copy heading
+  for row in rows.sorted_by(row => (row.sensor, row.time)) {
+    stdout += "{row.sensor},1970-01-01T00:00:{row.time.zero_pad(2)}Z,{F16.from_bits(row.bits)}\n"
+  }
+
+  with_batches(files.reversed(), () => {
+    outcome = run_command("in")
+    expect outcome.stdout == stdout
+    expect outcome.stderr.lines().map(line => "{line.cut(':').0}") == rejected
+    expect outcome.exit_code == if rejected.is_empty() { 0 } else { 1 }
   })
 }
