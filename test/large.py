@@ -1,0 +1,68 @@
+#!/usr/bin/env python3
+"""Runs the built program, $PROGRAM, on the format's extremes and on a large folder."""
+import os
+import struct
+import subprocess
+import sys
+from datetime import datetime
+from pathlib import Path
+
+sys.dont_write_bytecode = True
+sys.path.insert(0, str(Path(__file__).resolve().parent.parent / "demo"))
+from batches import MIDNIGHT, encode, halves
+
+MOST = 0xFFFF  # The most sensors in a header, and the most samples for each.
+
+
+def merge(name, batches):
+    """Returns the output as (sensor, time, value) rows, and the lines that list rejections."""
+    folder = Path(name)
+    folder.mkdir()
+    for number, batch in enumerate(batches):
+        (folder / f"{number:06}").write_bytes(batch)
+    done = subprocess.run([os.environ["PROGRAM"], folder], capture_output=True, text=True)
+    assert done.returncode == (1 if done.stderr else 0), (done.returncode, done.stderr)
+    rows = []
+    for line in done.stdout.splitlines()[1:]:
+        sensor, time, value = line.split(",")
+        rows.append((int(sensor), int(datetime.fromisoformat(time).timestamp()), float(value)))
+    return rows, done.stderr.splitlines()
+
+
+def every_half_float_reads_back_at_the_latest_times():
+    payload = struct.pack(">65536H", *range(65536))
+    latest = 0xFFFFFFFF
+    entries = [(1, 0, MOST, MOST), (2, 2 * MOST, 1, 0)]
+    rows, rejected = merge("floats", [encode(1, latest, entries, payload)])
+    assert rejected == []
+    assert [row[:2] for row in rows] == [(1, latest + i * MOST) for i in range(MOST)] + [(2, latest)]
+    for (_, _, printed), sent in zip(rows, struct.unpack(">65536e", payload)):
+        # repr tells 0 from -0, and makes a NaN equal to a NaN.
+        assert repr(struct.unpack(">e", halves(printed))[0]) == repr(sent), (printed, sent)
+
+
+def the_longest_header_is_checked():
+    entries = [(sensor, 2 * (MOST - 1 - sensor), 1, 1) for sensor in range(MOST)]
+    overlapping = entries[:-1] + [(MOST - 1, 2 * MOST - 1, 1, 1)]
+    payload = halves(1) * (MOST + 1)
+    rows, rejected = merge("wide", [encode(1, 5, overlapping, payload), encode(1, 5, entries, payload)])
+    assert rejected == ["rejected 000000: the ranges of sensors 0 and 65534 overlap"]
+    assert rows == [(sensor, 5, 1) for sensor in range(MOST)]
+
+
+def a_second_hub_interleaves_with_all_of_the_first():
+    hours, sensors = 1000, range(8)
+    entries = [(sensor, 120 * sensor, 60, 60) for sensor in sensors]
+    batches = [
+        encode(hub, MIDNIGHT + 3600 * hour + 30 * hub, entries, halves(hub) * 60 * len(sensors))
+        for hub in (1, 0)
+        for hour in range(hours)
+    ]
+    rows, rejected = merge("long", batches)
+    assert rejected == []
+    assert rows == [(s, MIDNIGHT + 30 * i, i % 2) for s in sensors for i in range(120 * hours)]
+
+
+every_half_float_reads_back_at_the_latest_times()
+the_longest_header_is_checked()
+a_second_hub_interleaves_with_all_of_the_first()
