@@ -19,7 +19,8 @@ pub type Batch { pub readonly hub: u32, pub readonly base: u32, pub readonly run
   claim @runs.all_distinct(run => run.sensor)
 
 pub fn Batch.decode(file: [u8]) -> Batch {
-  header = Decoder.decode(file)
+  // The Go process gets a copy of its argument, so it isn't sent more than it could need.
+  header = Decoder.decode(file.first_items(decoder.max_header_size))
   Batch.extract(header, file[header.payload_start..])
 }
 

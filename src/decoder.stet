@@ -1,5 +1,8 @@
 // Asks the Go module in hubheader/ what a batch's header says. decoder.go answers the port.
 
+// A header with 65,535 entries.
+pub const max_header_size = 16 + 12 * 0xffff
+
 // Where one sensor's samples are, and how far apart in time.
 pub data Entry {
   sensor: u32,
