@@ -19,6 +19,13 @@ pub type Batch { pub readonly hub: u32, pub readonly base: u32, pub readonly run
   claim @runs.all_distinct(run => run.sensor)
 
 pub fn Batch.decode(file: [u8]) -> Batch {
+  claim every Decoder.decode(_) returned decoded {
+    succeeds == layout.is_possible(decoded.entries, file.size - decoded.payload_start)
+      and if succeeds { is_batch_of(result, decoded, file[decoded.payload_start..]) }
+  }
+
+  claim if succeeds { Decoder.decode returned _ }
+
   // The Go process gets a copy of its argument, so it isn't sent more than it could need.
   header = Decoder.decode(file.first_items(decoder.max_header_size))
   Batch.extract(header, file[header.payload_start..])
@@ -26,18 +33,20 @@ pub fn Batch.decode(file: [u8]) -> Batch {
 
 fn Batch.extract(header: Header, payload: [u8]) -> Batch {
   claim succeeds == layout.is_possible(header.entries, payload.size)
-  claim if succeeds {
-    result.hub == header.hub
-      and result.base == header.base
-      and result.runs.size == header.entries.size
-      and every i in 0..result.runs.size {
-        is_run_of(result.runs[i], header.entries[i], header.base, payload)
-      }
-  }
+  claim if succeeds { is_batch_of(result, header, payload) }
 
   layout.check(header.entries, payload.size)
   runs = header.entries.map(entry => read_run(entry, header.base, payload))
   Batch { hub: header.hub, base: header.base, runs }
+}
+
+spec fn is_batch_of(batch: Batch, header: Header, payload: [u8]) -> Bool {
+  batch.hub == header.hub
+    and batch.base == header.base
+    and batch.runs.size == header.entries.size
+    and every i in 0..batch.runs.size {
+      is_run_of(batch.runs[i], header.entries[i], header.base, payload)
+    }
 }
 
 spec fn is_run_of(run: Run, entry: Entry, base: Int, payload: [u8]) -> Bool {
