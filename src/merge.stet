@@ -14,7 +14,10 @@ pub type Conflict = backward(hub: u32, base: u32, previous: u32) | clash(sensor:
 Conflict is Shown {
   fn text(self) -> Text {
     match self {
-      :backward(hub, base, previous) => "its base time, {format_time(base)}, is before hub {hub}'s previous batch ({format_time(previous)})"
+      :backward(hub, base, previous) => {
+        "its base time, {format_time(base)}, is before hub {hub}'s previous batch "
+          + "({format_time(previous)})"
+      }
       :clash(sensor, time) => "sensor {sensor} already has a sample at {format_time(time)}"
     }
   }
