@@ -17,11 +17,13 @@ Options is cli.Cli { folder as "FOLDER" }
 data Rejection { name: Text, reason: Text }
 data Outcome { merged: Merged, rejections: List<Rejection> }
 
-// The names come sorted, and that order decides which batch is a hub's previous one.
 fn merge_folder(path: Path) -> Outcome {
   folder = io.Folder.open_to_read(path)
   var merged = Merged.new(), rejections = List<Rejection>()
-  for name in folder.list_names() {
+
+  // This order decides which batch is a hub's previous one. The listing's own order differs from it
+  // where a name isn't UTF-8.
+  for name in folder.list_names().sorted_by(name => system.raw_name_bytes(name)) {
     merged.add(Batch.decode(folder.read(name))) catch failure {
       reason = match failure {
         io.Error(error) => "it can't be read: {error.reason}"

@@ -1,5 +1,6 @@
 // These tests run the real main, with the real Go decoder, on a simulated machine.
 import half { F16 }
+import system
 import server/scenarios { CommandResult, run_command, start_command, write_file }
 import ./decoder { Entry }
 import ./fixtures { encode, encode_runs, entry }
@@ -69,6 +70,33 @@ test "each rejected batch is listed with its reason, and gives no samples" with 
   with_batches(files, () => {
     expect run_command("in") == CommandResult { exit_code: 1, stdout, stderr }
   })
+}
+
+test "names are ordered byte by byte, and not by case, number or language" with scenarios {
+  in_order: List<List<u8>> = [
+    concat([".hidden"]),
+    concat(["10"]),
+    concat(["9"]),
+    concat(["Z"]),
+    concat(["a"]),
+    concat(["a-1"]),
+    concat(["a.hub"]),
+    concat(["z"]),
+    [0x80],  // not UTF-8
+    concat(["é"]),
+    concat(["\u{ff5e}"]),  // In UTF-16, this comes after the next one.
+    concat(["\u{1f600}"]),
+    [0xff],  // not UTF-8
+  ]
+
+  // The base times rise with the names, so any other order would reject a batch as backward.
+  var files = List<(Text, List<u8>)>(), stdout = copy heading
+  for second, name in in_order {
+    files.push((system.decode_file_name(name), encode_runs(1, u32(second), [(7, [1.0])])))
+    stdout += "7,1970-01-01T00:00:{second.zero_pad(2)}Z,1\n"
+  }
+
+  with_batches(files.reversed(), () => { expect run_command("in") == CommandResult { stdout } })
 }
 
 test "an empty folder has no series, and a missing one is an error" with scenarios {
