@@ -24,7 +24,9 @@ Rejected batches go to standard error:
     rejected 0004.hub: its base time, 2027-01-06T23:50:00Z, is before hub 1's previous batch (2027-01-07T00:00:00Z)
 
 It exits with 0 if every batch was accepted, 1 if any was rejected, 2 for a wrong argument or a
-folder that can't be read, and 3 if output was lost. Keep the folder main.foreign beside the program.
+folder that can't be read, and 3 if output was lost. Keep the folder main.foreign beside the program,
+or it exits with 2. If the Go code crashes or gives an impossible answer, the command says so and
+exits with 101, and prints no series and no rejections.
 
 Batches are taken in order of file name, byte by byte, so **names have to sort in upload order**: pad
 numbers with zeros. Each file is read whole, and the series are held in memory. A month of samples
@@ -56,7 +58,7 @@ For any header that the Go module returns:
 - A series lists all of its samples, in strictly increasing time.
 
 **Checked on every call:** that the Go module's answer fits its types, and that its payload starts
-inside the file. If not, the command stops.
+just past the entries that it returned, and within the file. If not, the command stops.
 
 **Only tested:** the Go module's decoding, going through the folder, the reason that's given for a
 rejection, and printing. The tests compare the whole command with a plain model, and every 16-bit

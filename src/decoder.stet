@@ -1,7 +1,8 @@
 // Asks the Go module in hubheader/ what a batch's header says. decoder.go answers the port.
 
-// A header with 65,535 entries.
-pub const max_header_size = 16 + 12 * 0xffff
+const prefix_size = 16
+const entry_size = 12
+pub const max_header_size = prefix_size + entry_size * 0xffff
 
 // Where one sensor's samples are, and how far apart in time.
 pub data Entry {
@@ -32,6 +33,10 @@ Undecodable is Shown {
 
 pub port Decoder {
   decode(batch: [u8]) readonly -> Header fails Undecodable
-    // Every offset is measured from here. No file can break this, only a fault in the Go code.
+    // Every offset is measured from the payload's start, which is just past the last entry. No file
+    // can break these, only a fault in the Go code.
     guarded claim if succeeds { result.payload_start <= batch.size }
+    guarded claim if succeeds {
+      result.payload_start == prefix_size + entry_size * result.entries.size
+    }
 }
