@@ -1,7 +1,7 @@
 // Pulls each sensor's samples out of a batch's payload.
 import half { F16 }
 import time
-import ./decoder { Decoder, Entry, Header }
+import ./decoder { Decoder, Entry, Header, Undecodable }
 import ./layout
 
 // Seconds since 1970. A u32 base, plus a u16 count of u16 intervals, can't pass this limit.
@@ -19,6 +19,11 @@ pub type Batch { pub readonly hub: u32, pub readonly base: u32, pub readonly run
   claim @runs.all_distinct(run => run.sensor)
 
 pub fn Batch.decode(file: [u8]) -> Batch {
+  // The Go decoder is asked once, about this file, and its refusal is passed on as it is.
+  claim Decoder.decode.calls.size == 1
+  claim before Decoder.decode(sent) { has_whole_header(sent, file) }
+  claim every Decoder.decode(_) failed problem { fails Undecodable(found) and found == problem }
+
   claim every Decoder.decode(_) returned decoded {
     succeeds == layout.is_possible(decoded.entries, file.size - decoded.payload_start)
       and if succeeds { is_batch_of(result, decoded, file[decoded.payload_start..]) }
@@ -38,6 +43,11 @@ fn Batch.extract(header: Header, payload: [u8]) -> Batch {
   layout.check(header.entries, payload.size)
   runs = header.entries.map(entry => read_run(entry, header.base, payload))
   Batch { hub: header.hub, base: header.base, runs }
+}
+
+// The limit is the format's longest header. It's written out, to check decoder.max_header_size.
+spec fn has_whole_header(sent: [u8], file: [u8]) -> Bool {
+  sent.is_prefix_of(file) and sent.size >= min(file.size, 16 + 12 * 65_535)
 }
 
 spec fn is_batch_of(batch: Batch, header: Header, payload: [u8]) -> Bool {
