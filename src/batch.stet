@@ -29,6 +29,12 @@ pub fn Batch.decode(file: [u8]) -> Batch {
       and if succeeds { is_batch_of(result, decoded, file[decoded.payload_start..]) }
   }
 
+  claim every Decoder.decode(_) returned decoded {
+    succeeds
+      or (fails layout.Fault(fault)
+        and fault.is_true_of(decoded.entries, file.size - decoded.payload_start))
+  }
+
   claim if succeeds { Decoder.decode returned _ }
 
   // The Go process gets a copy of its argument, so it isn't sent more than it could need.
@@ -39,6 +45,7 @@ pub fn Batch.decode(file: [u8]) -> Batch {
 fn Batch.extract(header: Header, payload: [u8]) -> Batch {
   claim succeeds == layout.is_possible(header.entries, payload.size)
   claim if succeeds { is_batch_of(result, header, payload) }
+  claim if fails fault { fault.is_true_of(header.entries, payload.size) }
 
   layout.check(header.entries, payload.size)
   runs = header.entries.map(entry => read_run(entry, header.base, payload))

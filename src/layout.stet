@@ -48,8 +48,45 @@ spec fn is_apart(a: Entry, b: Entry) -> Bool {
   a.offset + 2 * a.count <= b.offset or b.offset + 2 * b.count <= a.offset
 }
 
+// Whether the header really has this fault, with the sensors and the numbers that it names.
+pub spec fn Fault.is_true_of(self, entries: [Entry], payload_size: Int) -> Bool {
+  match self {
+    :no_sensors => entries.size == 0
+    :zero_count(sensor) => any entry in entries { entry.sensor == sensor and entry.count == 0 }
+    :past_payload(sensor, end, size) => size == payload_size
+      and end > size
+      and any entry in entries {
+        entry.sensor == sensor and entry.offset + 2 * entry.count == end
+      }
+    :zero_interval(sensor) => any entry in entries {
+      entry.sensor == sensor and entry.interval == 0 and entry.count > 1
+    }
+    :repeated_sensor(sensor) => is_repeated(sensor, entries)
+    :overlap(first, second) => do_overlap(first, second, entries)
+  }
+}
+
+spec fn is_repeated(sensor: u32, entries: [Entry]) -> Bool {
+  any i in 0..entries.size {
+    any j in 0..i { entries[i].sensor == sensor and entries[j].sensor == sensor }
+  }
+}
+
+spec fn do_overlap(first: u32, second: u32, entries: [Entry]) -> Bool {
+  first != second and any a in entries {
+    any b in entries {
+      a.sensor == first and b.sensor == second and share_a_byte(a, b)
+    }
+  }
+}
+
+spec fn share_a_byte(a: Entry, b: Entry) -> Bool {
+  max(a.offset, b.offset) < min(a.offset + 2 * a.count, b.offset + 2 * b.count)
+}
+
 pub fn check(entries: [Entry], payload_size: Size) {
   claim succeeds == is_possible(entries, payload_size)
+  claim if fails fault { fault.is_true_of(entries, payload_size) }
 
   if entries.is_empty() { fail Fault.no_sensors }
   for entry in entries { check_alone(entry, payload_size) }
@@ -71,6 +108,9 @@ fn check_alone(entry: Entry, payload_size: Size) {
 // A sensor that's listed twice would have two samples at the base time.
 fn check_no_repeat(entries: [Entry]) {
   claim succeeds == entries.all_distinct(entry => entry.sensor)
+  claim if fails fault {
+    fault is :repeated_sensor(sensor) and is_repeated(sensor, entries)
+  }
 
   var seen = Set<u32>()
   for at, entry in entries {
@@ -86,7 +126,11 @@ fn check_no_repeat(entries: [Entry]) {
 // A header can list 65,535 sensors, so this sorts them and compares only neighbors.
 fn check_no_overlap(entries: [Entry]) {
   require entries.all(entry => entry.count > 0)
+  proved require entries.all_distinct(entry => entry.sensor)
   claim succeeds == are_apart(entries)
+  claim if fails fault {
+    fault is :overlap(first, second) and do_overlap(first, second, entries)
+  }
 
   in_order = entries.sorted_by(entry => entry.offset)
   for i in 1..in_order.size {
