@@ -18,6 +18,9 @@ pub fn Series.new() -> Series {
 // Returns the time of the first of the run's samples that the series has no room for.
 pub fn Series.first_clash(self, run: Run) -> Time? {
   claim (result is none) == every sample in run.samples { @value_at(sample.time) is none }
+  claim if result is some(time) {
+    @value_at(time) is not none and any sample in run.samples { sample.time == time }
+  }
 
   run.samples.first_where(sample => @values.has(sample.time))?.time
 }
