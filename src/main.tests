@@ -147,8 +147,56 @@ fn has_clash(rows: [Row]) -> Bool {
   Set.of(rows.map(row => (row.sensor, row.time))).size < rows.size
 }
 
+fn model_time(seconds: Int) -> Text { "1970-01-01T00:00:{seconds.zero_pad(2)}Z" }
+
+// The two functions below list every reason that's true, since the command may give any of them.
+fn header_reasons(entries: [Entry]) -> List<Text> {
+  var reasons = List<Text>()
+  for at, listed in entries {
+    sensor = listed.sensor
+    end = listed.offset + 2 * listed.count
+    if listed.count == 0 { reasons.push("sensor {sensor} has a count of zero") }
+    if listed.count > 1 and listed.interval == 0 {
+      reasons.push("sensor {sensor} has several samples but an interval of zero")
+    }
+
+    if end > model_payload_size {
+      reasons.push("sensor {sensor}'s range runs past the payload (it needs {end} bytes of 12)")
+    }
+
+    for other_at, other in entries {
+      if other_at == at { continue }
+      if other.sensor == sensor { reasons.push("sensor {sensor} is listed twice") }
+      if other.count > 0 and listed.offset <= other.offset < end {
+        reasons.push("the ranges of sensors {sensor} and {other.sensor} overlap")
+      }
+    }
+  }
+
+  reasons
+}
+
+fn conflict_reasons(upload: Upload, added: [Row], accepted: [Upload], rows: [Row]) -> List<Text> {
+  var reasons = List<Text>()
+  if accepted.last_where(earlier => earlier.hub == upload.hub) is some(previous)
+      and upload.base < previous.base {
+    reasons.push(
+      "its base time, {model_time(upload.base)}, is before hub {upload.hub}'s previous batch "
+        + "({model_time(previous.base)})"
+    )
+  }
+
+  for row in added {
+    if rows.any(earlier => earlier.sensor == row.sensor and earlier.time == row.time) {
+      reasons.push("sensor {row.sensor} already has a sample at {model_time(row.time)}")
+    }
+  }
+
+  reasons
+}
+
 test "the command agrees with a plain model" (uploads: List<Upload>) with scenarios {
-  var files = List<(Text, List<u8>)>(), rejected = List<Text>()
+  var files = List<(Text, List<u8>)>(), rejected = List<(Text, List<Text>)>()
   var accepted = List<Upload>(), rows = List<Row>()
   for number, upload in uploads {
     name = number.zero_pad(6)
@@ -158,25 +206,30 @@ test "the command agrees with a plain model" (uploads: List<Upload>) with scenar
     files.push((name, encode(upload.hub, upload.base, entries, payload)))
 
     is_backward = accepted.any(earlier => earlier.hub == upload.hub and upload.base < earlier.base)
-    if model_rows(upload.base, entries, payload) is some(added)
-        and not is_backward
-        and not has_clash(rows + added) {
+    offered = model_rows(upload.base, entries, payload)
+    if offered is some(added) and not is_backward and not has_clash(rows + added) {
       rows += added
       accepted.push(upload)
     } else {
-      rejected.push("rejected {name}")
+      conflicts = conflict_reasons(upload, offered else [], accepted, rows)
+      rejected.push((name, header_reasons(entries) + conflicts))
     }
   }
 
   var stdout = copy heading
   for row in rows.sorted_by(row => (row.sensor, row.time)) {
-    stdout += "{row.sensor},1970-01-01T00:00:{row.time.zero_pad(2)}Z,{F16.from_bits(row.bits)}\n"
+    stdout += "{row.sensor},{model_time(row.time)},{F16.from_bits(row.bits)}\n"
   }
 
   with_batches(files.reversed(), () => {
     outcome = run_command("in")
     expect outcome.stdout == stdout
-    expect outcome.stderr.lines().map(line => "{line.cut(':').0}") == rejected
+    lines = outcome.stderr.lines()
+    expect lines.size == rejected.size
+    for at, (name, reasons) in rejected {
+      expect reasons.map(reason => "rejected {name}: {reason}").has(lines[at])
+    }
+
     expect outcome.exit_code == if rejected.is_empty() { 0 } else { 1 }
   })
 }
