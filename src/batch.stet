@@ -35,7 +35,9 @@ pub fn Batch.decode(file: [u8]) -> Batch {
         and fault.is_true_of(decoded.entries, file.size - decoded.payload_start))
   }
 
-  claim if succeeds { Decoder.decode returned _ }
+  claim if succeeds { decodes_to(file, result) }
+  claim if fails Undecodable(problem) { is_undecodable(file, problem) }
+  claim if fails layout.Fault(fault) { has_fault(file, fault) }
 
   // The Go process gets a copy of its argument, so it isn't sent more than it could need.
   header = Decoder.decode(file.first_items(decoder.max_header_size))
@@ -50,6 +52,27 @@ fn Batch.extract(header: Header, payload: [u8]) -> Batch {
   layout.check(header.entries, payload.size)
   runs = header.entries.map(entry => read_run(entry, header.base, payload))
   Batch { hub: header.hub, base: header.base, runs }
+}
+
+// These three say what follows from an answer that the Go decoder gave about this file.
+pub spec fn decodes_to(file: [u8], batch: Batch) -> Bool {
+  any Decoder.decode(sent) returned header {
+    has_whole_header(sent, file)
+      and header.payload_start <= file.size
+      and layout.is_possible(header.entries, file.size - header.payload_start)
+      and is_batch_of(batch, header, file[header.payload_start..])
+  }
+}
+
+pub spec fn has_fault(file: [u8], fault: layout.Fault) -> Bool {
+  any Decoder.decode(sent) returned header {
+    has_whole_header(sent, file)
+      and fault.is_true_of(header.entries, file.size - header.payload_start)
+  }
+}
+
+pub spec fn is_undecodable(file: [u8], problem: Undecodable) -> Bool {
+  any Decoder.decode(sent) failed found { has_whole_header(sent, file) and found == problem }
 }
 
 // The limit is the format's longest header. It's written out, to check decoder.max_header_size.

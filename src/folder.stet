@@ -1,0 +1,147 @@
+// Goes through a folder, and either merges or rejects each of its files.
+import io
+import system { FsError }
+import ./batch { Batch, decodes_to, has_fault, is_undecodable }
+import ./decoder { Undecodable }
+import ./layout { Fault }
+import ./merge { Conflict, Merged }
+
+pub type Reason =
+  | unreadable(FsError)
+  | undecodable(Undecodable)
+  | impossible(Fault)
+  | conflict(Conflict)
+
+Reason is Shown {
+  fn text(self) -> Text {
+    match self {
+      :unreadable(error) => "it can't be read: {error}"
+      :undecodable(problem) => "{problem}"
+      :impossible(fault) => "{fault}"
+      :conflict(conflict) => "{conflict}"
+    }
+  }
+}
+
+pub data Rejection { name: Text, reason: Reason }
+
+// What became of one file.
+data Verdict { name: Text, fate: Fate }
+type Fate = accepted(Batch) | rejected(Reason)
+
+pub type Outcome {
+  pub readonly merged: Merged,
+  pub readonly rejections: List<Rejection>,
+  verdicts: ProofOnly<List<Verdict>>,
+}
+  // Each file is merged or listed, and never both.
+  claim identical(@merged.accepted, accepted_in(@verdicts))
+  claim @rejections == rejected_in(@verdicts)
+
+spec fn accepted_in(verdicts: [Verdict]) -> [Batch] {
+  verdicts.flat_map(verdict => if verdict.fate is :accepted(batch) { [batch] } else { [] })
+}
+
+spec fn rejected_in(verdicts: [Verdict]) -> [Rejection] {
+  verdicts.flat_map(verdict => {
+    if verdict.fate is :rejected(reason) { [Rejection { name: verdict.name, reason }] } else { [] }
+  })
+}
+
+// Whether the verdict follows from the file of that name, and the batches accepted before it.
+spec fn is_right(verdict: Verdict, earlier: [Batch]) -> Bool {
+  if verdict.fate is :rejected(:unreadable(reason)) {
+    any io.Folder.read(_, name, _) failed error { name == verdict.name and error.reason == reason }
+  } else {
+    any io.Folder.read(_, name, _) returned file {
+      name == verdict.name and is_fate_of(verdict.fate, file, earlier)
+    }
+  }
+}
+
+spec fn is_fate_of(fate: Fate, file: [u8], earlier: [Batch]) -> Bool {
+  match fate {
+    :accepted(batch) => decodes_to(file, batch)
+    :rejected(:conflict(conflict)) => any batch: Batch {
+      decodes_to(file, batch) and conflict.is_true_of(batch, earlier)
+    }
+    :rejected(:undecodable(problem)) => is_undecodable(file, problem)
+    :rejected(:impossible(fault)) => has_fault(file, fault)
+    :rejected(:unreadable(_)) => false
+  }
+}
+
+spec fn is_opened(folder: io.Folder) -> Bool {
+  any io.Folder.open_to_read(_) returned opened { opened.name == folder.name }
+}
+
+pub fn merge_folder(path: Path) -> Outcome {
+  // Each entry of the folder gets one verdict, and it's the right one.
+  claim if succeeds {
+    any io.Folder.list_names(_, below) returned names {
+      below == "" and is_permutation(result.verdicts.map(verdict => verdict.name), names)
+    }
+  }
+
+  claim if succeeds {
+    every at, verdict in result.verdicts { is_right(verdict, accepted_in(result.verdicts[..at])) }
+  }
+
+  claim if succeeds {
+    every i in 1..result.verdicts.size {
+      system.raw_name_bytes(result.verdicts[i - 1].name)
+        <= system.raw_name_bytes(result.verdicts[i].name)
+    }
+  }
+
+  // It's this folder that is listed and read, and no file of it can make the whole run fail.
+  claim before io.Folder.open_to_read(opened) { opened == path }
+  claim before io.Folder.list_names(listed, _) { is_opened(listed) }
+  claim before io.Folder.read(from, _, max_bytes) {
+    is_opened(from) and max_bytes == system.no_limit
+  }
+
+  claim if fails {
+    io.Folder.open_to_read failed _ or io.Folder.list_names failed _
+  }
+
+  folder = io.Folder.open_to_read(path)
+  var outcome = Outcome { merged: Merged.new(), rejections: [], verdicts: proof_only([]) }
+
+  // This order decides which batch is a hub's previous one. The listing's own order differs from it
+  // where a name isn't UTF-8.
+  names = folder.list_names().sorted_by(name => system.raw_name_bytes(name))
+  for done, name in names {
+    invariant outcome.verdicts.map(verdict => verdict.name) == names[..done]
+    invariant every at, verdict in outcome.verdicts {
+      is_right(verdict, accepted_in(outcome.verdicts[..at]))
+    }
+
+    outcome.add_file(folder, name)
+  }
+
+  outcome
+}
+
+fn Outcome.add_file(edit self, folder: io.Folder, name: Str) {
+  claim @verdicts.last() is some(verdict)
+    and identical(@verdicts, old @verdicts + [verdict])
+    and verdict.name == name
+    and is_right(verdict, old @merged.accepted)
+
+  file = folder.read(name) catch error { return @reject(name, :unreadable(error.reason)) }
+  batch = Batch.decode(file) catch failure {
+    return @reject(name, match failure {
+      Undecodable(problem) => :undecodable(problem)
+      Fault(fault) => :impossible(fault)
+    })
+  }
+
+  @merged.add(batch) catch conflict { return @reject(name, :conflict(conflict)) }
+  @verdicts = proof_only(@verdicts + [Verdict { name, fate: :accepted(batch) }])
+}
+
+fn Outcome.reject(edit self, name: Str, reason: Reason) {
+  @verdicts = proof_only(@verdicts + [Verdict { name, fate: :rejected(reason) }])
+  @rejections.push(Rejection { name, reason })
+}
