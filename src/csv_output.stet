@@ -1,15 +1,85 @@
 // Writes the series as CSV, by sensor and then by time.
 import half { F16 }
-import ./batch { format_time }
+import io
+import ./batch { Sample, Time, format_time }
 import ./merge { Merged }
 
-pub fn write<E>(merged: Merged, add: fn([u8]) fails E) {
-  add("sensor,time,value\n")
-  for sensor in merged.series.keys().sorted() {
-    for sample in merged.series[sensor].samples() {
-      add("{sensor},{format_time(sample.time)},{format_value(sample.value)}\n")
+const block_size = 64 * 1024
+
+pub data Row { sensor: u32, sample: Sample }
+
+// The rows are all of the series' samples and nothing else, by sensor and then by time.
+pub spec fn are_rows_of(rows: [Row], merged: Merged) -> Bool {
+  is_in_order(rows)
+    and (every row in rows { is_in(row, merged) })
+    and every sensor: u32, time: Time {
+      merged.value_at(sensor, time) is none or has_row(rows, sensor, time)
+    }
+}
+
+spec fn is_in_order(rows: [Row]) -> Bool {
+  every i in 1..rows.size { is_before(rows[i - 1], rows[i].sensor, rows[i].sample.time) }
+}
+
+spec fn is_before(row: Row, sensor: u32, time: Time) -> Bool {
+  row.sensor < sensor or (row.sensor == sensor and row.sample.time < time)
+}
+
+spec fn is_in(row: Row, merged: Merged) -> Bool {
+  identical(merged.value_at(row.sensor, row.sample.time), some(row.sample.value))
+}
+
+spec fn has_row(rows: [Row], sensor: u32, time: Time) -> Bool {
+  any row in rows { row.sensor == sensor and row.sample.time == time }
+}
+
+pub spec fn csv(rows: [Row]) -> [u8] {
+  "sensor,time,value\n".bytes + rows.flat_map(row => line(row).bytes)
+}
+
+// Returns the rows that it printed, for its callers' claims.
+pub fn print(merged: Merged) -> ProofOnly<List<Row>> {
+  claim if succeeds { io.printed() == csv(result) and are_rows_of(result, merged) }
+
+  spec var rows: [Row] = []
+  var pending = "sensor,time,value\n"
+  sensors = merged.series.keys().sorted()
+  for done, sensor in sensors {
+    invariant io.printed() is some(out) and out + pending.bytes == csv(rows)
+    invariant is_in_order(rows) and every row in rows { is_in(row, merged) }
+    invariant every row in rows { done > 0 and row.sensor <= sensors[done - 1] }
+    invariant every i in 0..done {
+      every time: Time {
+        merged.value_at(sensors[i], time) is none or has_row(rows, sensors[i], time)
+      }
+    }
+
+    spec earlier = rows
+    samples = merged.series[sensor].samples()
+    for at, sample in samples {
+      invariant io.printed() is some(out) and out + pending.bytes == csv(rows)
+      invariant identical(rows, earlier + samples[..at].map(it => Row { sensor, sample: it }))
+
+      row = Row { sensor, sample }
+      spec rows = rows + [row]
+      pending.add(line(row))
+      if pending.size >= block_size {
+        write(pending)
+        pending.clear()
+      }
     }
   }
+
+  write(pending)
+  proof_only(rows)
+}
+
+// Unlike Console.print, this fails as soon as output is lost. It's called for each block, and not
+// once around the loop, since a proof can't follow the output through a loop in its closure.
+fn write(block: Str) { io.with_stdout(add => add(block)) }
+
+fn line(row: Row) -> Text {
+  "{row.sensor},{format_time(row.sample.time)},{format_value(row.sample.value)}\n"
 }
 
 const negative_zero_bits: u16 = 0x8000

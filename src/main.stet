@@ -20,7 +20,7 @@ fn main() -> u8 {
     Log.line("rejected {rejection.name}: {system.unquoted_line(rejection.reason.text())}")
   }
 
-  io.with_stdout(add => csv_output.write(outcome.merged, add)) catch e {
+  _ = csv_output.print(outcome.merged) catch e {
     return io.report(3, "hubmerge: the output is incomplete: {e}")
   }
 

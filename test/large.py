@@ -63,6 +63,19 @@ def a_second_hub_interleaves_with_all_of_the_first():
     assert rows == [(s, MIDNIGHT + 30 * i, i % 2) for s in sensors for i in range(120 * hours)]
 
 
+def a_full_disk_is_reported_however_much_output_is_lost():
+    # The rows come to 100 MB, which is more than the runtime lets a program lose unawares.
+    entries = [(sensor, 2 * MOST * sensor, MOST, 1) for sensor in range(60)]
+    Path("lost").mkdir()
+    Path("lost/0").write_bytes(encode(1, MIDNIGHT, entries, halves(1) * MOST * len(entries)))
+    with open("/dev/full", "wb") as full:
+        done = subprocess.run([os.environ["PROGRAM"], "lost"], stdout=full, stderr=subprocess.PIPE)
+    assert done.returncode == 3, done
+    assert done.stderr == b'hubmerge: the output is incomplete: "standard output": the disk is full\n'
+
+
 every_half_float_reads_back_at_the_latest_times()
 the_longest_header_is_checked()
 a_second_hub_interleaves_with_all_of_the_first()
+if os.path.exists("/dev/full"):
+    a_full_disk_is_reported_however_much_output_is_lost()
