@@ -6,7 +6,8 @@ import cli
 import io
 import system
 import ./csv_output
-import ./folder { merge_folder }
+import ./folder { Rejection, merge_folder }
+import ./merge { Merged }
 
 // Merges a folder of hub batches into one time series for each sensor.
 data Options { folder: cli.File }
@@ -14,15 +15,54 @@ data Options { folder: cli.File }
 Options is cli.Cli { folder as "FOLDER" }
 
 fn main() -> u8 {
-  options = cli.read<Options>("hubmerge") catch e { return cli.report(e) }
-  outcome = merge_folder(options.folder.path()) catch e { return io.report(2, "hubmerge: {e}") }
-  for rejection in outcome.rejections {
-    Log.line("rejected {rejection.name}: {system.unquoted_line(rejection.reason.text())}")
+  // The folder that the command line names is merged, once.
+  claim merge_folder called or cli.read<Options> failed _
+  claim merge_folder.calls.size <= 1
+  claim before merge_folder(path) {
+    any cli.read<Options>(_) returned options { path == options.folder.path() }
   }
 
+  claim if merge_folder failed _ { result == 2 }
+
+  claim if csv_output.print failed _ { result == 3 }
+
+  // Otherwise the whole outcome is printed, and nothing else.
+  claim cli.read<Options> failed _
+    or merge_folder failed _
+    or csv_output.print failed _
+    or any merge_folder(_) returned outcome {
+      result == (if outcome.rejections.is_empty() { 0 } else { 1 })
+        and has_listed(outcome.rejections)
+        and has_printed(outcome.merged)
+    }
+
+  options = cli.read<Options>("hubmerge") catch e { return cli.report(e) }
+  outcome = merge_folder(options.folder.path()) catch e { return io.report(2, "hubmerge: {e}") }
+  list_rejections(outcome.rejections)
   _ = csv_output.print(outcome.merged) catch e {
     return io.report(3, "hubmerge: the output is incomplete: {e}")
   }
 
   if outcome.rejections.is_empty() { 0 } else { 1 }
+}
+
+spec fn has_printed(merged: Merged) -> Bool {
+  any csv_output.print(_) returned rows {
+    io.printed() == csv_output.csv(rows) and csv_output.are_rows_of(rows, merged)
+  }
+}
+
+spec fn has_listed(rejections: [Rejection]) -> Bool {
+  Log.line.calls.size == rejections.size
+    and every at, rejection in rejections { Log.line.calls[at].args.s == rejection_line(rejection) }
+}
+
+fn list_rejections(rejections: [Rejection]) {
+  claim has_listed(rejections)
+
+  for rejection in rejections { Log.line(rejection_line(rejection)) }
+}
+
+fn rejection_line(rejection: Rejection) -> LogLine {
+  "rejected {rejection.name}: {system.unquoted_line(rejection.reason.text())}"
 }
