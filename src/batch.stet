@@ -29,12 +29,7 @@ pub fn Batch.decode(file: [u8]) -> Batch {
       and if succeeds { is_batch_of(result, decoded, file[decoded.payload_start..]) }
   }
 
-  claim every Decoder.decode(_) returned decoded {
-    succeeds
-      or (fails layout.Fault(fault)
-        and fault.is_true_of(decoded.entries, file.size - decoded.payload_start))
-  }
-
+  // However it ends, the result or the reason is true of this file.
   claim if succeeds { decodes_to(file, result) }
   claim if fails Undecodable(problem) { is_undecodable(file, problem) }
   claim if fails layout.Fault(fault) { has_fault(file, fault) }

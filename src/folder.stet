@@ -25,7 +25,7 @@ Reason is Shown {
 
 pub data Rejection { name: Text, reason: Reason }
 
-// What became of one file.
+// What became of one file. Only proofs keep these.
 data Verdict { name: Text, fate: Fate }
 type Fate = accepted(Batch) | rejected(Reason)
 
@@ -87,6 +87,7 @@ pub fn merge_folder(path: Path) -> Outcome {
     every at, verdict in result.verdicts { is_right(verdict, accepted_in(result.verdicts[..at])) }
   }
 
+  // The files are taken in order of name, byte by byte.
   claim if succeeds {
     every i in 1..result.verdicts.size {
       system.raw_name_bytes(result.verdicts[i - 1].name)

@@ -22,8 +22,8 @@ fn main() -> u8 {
     any cli.read<Options>(_) returned options { path == options.folder.path() }
   }
 
+  // A folder that can't be read, and lost output, each have their own exit code.
   claim if merge_folder failed _ { result == 2 }
-
   claim if csv_output.print failed _ { result == 3 }
 
   // Otherwise the whole outcome is printed, and nothing else.

@@ -17,6 +17,7 @@ pub type Merged {
     @value_at(sensor, time) is none or any batch in @accepted { has_sample(batch, sensor, time) }
   }
 
+  // A hub's previous batch is its last accepted one.
   claim every hub: u32 { @last_bases.get(hub) == previous_base(@accepted, hub) }
 
   // Among the accepted batches, no hub goes back in time, and no two samples share a row.
