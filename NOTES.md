@@ -31,5 +31,7 @@
 - A batch with several faults is listed once, with the first that's found.
 - Every entry of the folder counts as a batch, whatever its name. A subfolder, a link or a pipe is
   listed as rejected, and isn't entered or followed.
+- A rejected file's name is quoted and escaped unless it's a plain word. One with about 250 bytes
+  that aren't UTF-8 is cut short.
 - A value is printed as the 32-bit float that equals it, as in `0.099975586`, `5.9604645e-8`, `-0`,
   `NaN` or `-Infinity`.

@@ -49,17 +49,32 @@ A batch is rejected whole if:
   by repeating a time that's already in its series
 
 ## What's proved
-For any header that the Go module returns:
-- The batch is rejected exactly when its counts, ranges, base time or sample times break the rules
-  above, and a rejected batch changes nothing.
+For any folder, and whatever the Go module answers:
+- Each entry that the folder's listing gives is merged whole, or changes nothing and is listed once.
+  The entries are taken in order of name, byte by byte.
+- The Go module is asked once about each file that was read, and is sent that file's whole header.
+- A batch that was read and decoded is rejected exactly when its counts, ranges, base time or sample
+  times break the rules above.
+- The reason for a rejection is true of that file, with the sensors, sizes and times that it names.
+  If the file couldn't be read or decoded, it's the reason that the system or the Go module gave.
 - Each accepted sample has the bits that its range holds and the time that the header gives it. It
-  goes into its own sensor's series and no other, and a series gains nothing else.
-- No later batch removes or changes an accepted sample.
-- A series lists all of its samples, in strictly increasing time.
+  goes into its own sensor's series and no other, and no later batch removes or changes it.
+- After the heading, the output has one row for each accepted sample and nothing else, by sensor and
+  then in strictly increasing time.
+- The command exits with 2 if the folder can't be listed, and 3 if a write of the series fails.
+  Otherwise it exits with 1 if it rejected a batch, and 0 if it didn't.
+
+The proofs start from what the system and the Go module answer, and end where text is handed to
+standard output and standard error. They're about runs that finish, and don't rule out a panic or
+running out of memory.
 
 **Checked on every call:** that the Go module's answer fits its types, and that its payload starts
 just past the entries that it returned, and within the file. If not, the command stops.
 
-**Only tested:** the Go module's decoding, going through the folder, the reason that's given for a
-rejection, and printing. The tests compare the whole command with a plain model, and every 16-bit
-float with Python's reading of it.
+**Only tested:**
+- That the Go module reads a header correctly. It's compared with a plain reading, on sound and
+  damaged headers.
+- How a row and a rejection are put into words. The whole command, with its reasons, is compared with
+  a plain model, and every 16-bit float with Python's reading of it.
+- Wrong arguments, links and pipes in the folder, and a full disk.
+- How the command stops when the Go code goes wrong. test/faulty_decoder.py builds a faulty copy.
