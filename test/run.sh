@@ -43,4 +43,10 @@ END
 
 expect_exit 2 "$PROGRAM" missing
 expect_exit 2 "$PROGRAM" in/good
-if [ -e /dev/full ]; then expect_exit 3 "$PROGRAM" in > /dev/full; fi
+if [ -e /dev/full ]; then
+  expect_exit 3 "$PROGRAM" in > /dev/full
+
+  # The list of rejections is output too. If only that is lost, the series are still printed.
+  expect_exit 3 sh -c '"$PROGRAM" in 2> /dev/full' > out
+  diff expected out
+fi
