@@ -5,6 +5,7 @@
 import cli
 import io
 import system
+import unix { Stderr }
 import ./csv_output
 import ./folder { Rejection, merge_folder }
 import ./merge { Merged }
@@ -25,6 +26,9 @@ fn main() -> u8 {
   // A folder that can't be read, and lost output, each have their own exit code.
   claim if merge_folder failed _ { result == 2 }
   claim if csv_output.print failed _ { result == 3 }
+
+  // Exit codes 0 and 1 mean that standard error took the line of every rejection.
+  claim result > 1 or every merge_folder(_) returned outcome { has_delivered(outcome.rejections) }
 
   // Otherwise the whole outcome is printed, and nothing else.
   claim cli.read<Options> failed _
@@ -55,6 +59,14 @@ spec fn has_printed(merged: Merged) -> Bool {
 spec fn has_listed(rejections: [Rejection]) -> Bool {
   Log.line.calls.size == rejections.size
     and every at, rejection in rejections { Log.line.calls[at].args.s == rejection_line(rejection) }
+}
+
+spec fn has_delivered(rejections: [Rejection]) -> Bool {
+  Stderr.write.calls.size == rejections.size
+    and not Stderr.write returned :failed(_)
+    and every at, rejection in rejections {
+      Stderr.write.calls[at].args.bytes == rejection_line(rejection).bytes + ['\n']
+    }
 }
 
 fn list_rejections(rejections: [Rejection]) {
