@@ -33,5 +33,7 @@
   listed as rejected, and isn't entered or followed.
 - A rejected file's name is quoted and escaped unless it's a plain word. One with about 250 bytes
   that aren't UTF-8 is cut short.
+- If the list of rejections can't be written, the series are still printed, and only exit code 3
+  says so.
 - A value is printed as the 32-bit float that equals it, as in `0.099975586`, `5.9604645e-8`, `-0`,
   `NaN` or `-Infinity`.

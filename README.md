@@ -61,8 +61,8 @@ For any folder, and whatever the Go module answers:
   goes into its own sensor's series and no other, and no later batch removes or changes it.
 - After the heading, the output has one row for each accepted sample and nothing else, by sensor and
   then in strictly increasing time.
-- The command exits with 2 if the folder can't be listed, and 3 if a write of the series fails.
-  Otherwise it exits with 1 if it rejected a batch, and 0 if it didn't.
+- The command exits with 2 if the folder can't be listed, and 3 if a write of the series or of a
+  rejection fails. Otherwise it exits with 1 if it rejected a batch, and 0 if it didn't.
 
 The proofs start from what the system and the Go module answer, and end where text is handed to
 standard output and standard error. They're about runs that finish, and don't rule out a panic or

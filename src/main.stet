@@ -27,26 +27,29 @@ fn main() -> u8 {
   claim if merge_folder failed _ { result == 2 }
   claim if csv_output.print failed _ { result == 3 }
 
-  // Exit codes 0 and 1 mean that standard error took the line of every rejection.
-  claim result > 1 or every merge_folder(_) returned outcome { has_delivered(outcome.rejections) }
-
-  // Otherwise the whole outcome is printed, and nothing else.
+  // Otherwise the series are printed, and nothing else. Exit codes 0 and 1 also mean that standard
+  // error took the line of every rejection, and nothing else.
   claim cli.read<Options> failed _
     or merge_folder failed _
     or csv_output.print failed _
     or any merge_folder(_) returned outcome {
-      result == (if outcome.rejections.is_empty() { 0 } else { 1 })
-        and has_listed(outcome.rejections)
-        and has_printed(outcome.merged)
+      has_printed(outcome.merged)
+        and if Stderr.write returned :failed(_) {
+          result == 3
+        } else {
+          result == (if outcome.rejections.is_empty() { 0 } else { 1 })
+            and has_listed(outcome.rejections)
+        }
     }
 
   options = cli.read<Options>("hubmerge") catch e { return cli.report(e) }
   outcome = merge_folder(options.folder.path()) catch e { return io.report(2, "hubmerge: {e}") }
-  list_rejections(outcome.rejections)
+  is_listed = list_rejections(outcome.rejections)
   _ = csv_output.print(outcome.merged) catch e {
     return io.report(3, "hubmerge: the output is incomplete: {e}")
   }
 
+  if not is_listed { return 3 }
   if outcome.rejections.is_empty() { 0 } else { 1 }
 }
 
@@ -57,22 +60,23 @@ spec fn has_printed(merged: Merged) -> Bool {
 }
 
 spec fn has_listed(rejections: [Rejection]) -> Bool {
-  Log.line.calls.size == rejections.size
-    and every at, rejection in rejections { Log.line.calls[at].args.s == rejection_line(rejection) }
-}
-
-spec fn has_delivered(rejections: [Rejection]) -> Bool {
-  Stderr.write.calls.size == rejections.size
-    and not Stderr.write returned :failed(_)
+  Log.line never called
+    and Stderr.write.calls.size == rejections.size
     and every at, rejection in rejections {
       Stderr.write.calls[at].args.bytes == rejection_line(rejection).bytes + ['\n']
     }
 }
 
-fn list_rejections(rejections: [Rejection]) {
-  claim has_listed(rejections)
+// Returns false if a line was lost, which Log.line wouldn't tell.
+fn list_rejections(rejections: [Rejection]) -> Bool {
+  claim result == not Stderr.write returned :failed(_)
+  claim if result { has_listed(rejections) }
 
-  for rejection in rejections { Log.line(rejection_line(rejection)) }
+  for rejection in rejections {
+    if Stderr.write(concat([rejection_line(rejection), "\n"])) is :failed(_) { return false }
+  }
+
+  true
 }
 
 fn rejection_line(rejection: Rejection) -> LogLine {
