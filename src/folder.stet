@@ -106,6 +106,17 @@ pub fn merge_folder(path: Path) -> Outcome {
     io.Folder.open_to_read failed _ or io.Folder.list_names failed _
   }
 
+  // However large a file is, no read asks for more than the longest header.
+  claim before io.File.read_exact(_, _, size) { size <= 16 + 12 * 65_535 }
+  claim never uses files except [
+    io.Folder.open_to_read,
+    io.Folder.list_names,
+    io.Folder.open,
+    io.File.size,
+    io.File.stat,
+    io.File.read_exact,
+  ]
+
   folder = io.Folder.open_to_read(path)
   var outcome = Outcome { merged: Merged.new(), rejections: [], verdicts: proof_only([]) }
 
