@@ -29,8 +29,8 @@ or it exits with 2. If the Go code crashes or gives an impossible answer, the co
 exits with 101, and prints no series and no rejections.
 
 Batches are taken in order of file name, byte by byte, so **names have to sort in upload order**: pad
-numbers with zeros. Each file is read whole, and the series are held in memory. A month of samples
-from 500 sensors, one a minute, takes about 4 seconds and 220 MB.
+numbers with zeros. The series are held in memory. A month of samples from 500 sensors, one a minute,
+takes about 4 seconds and 220 MB.
 
 ## A batch
 Numbers are unsigned and big-endian, and their sizes here are in bytes.
@@ -42,17 +42,18 @@ Numbers are unsigned and big-endian, and their sizes here are in bytes.
 | Payload | IEEE 754 16-bit floats. A sensor's sample *i*, from 0, was taken at base + *i* × interval |
 
 A batch is rejected whole if:
-- it can't be read, or its header can't be decoded
+- it can't be read, it changes while it's being read, or its header can't be decoded
 - a count is zero, a range runs past the payload, or two ranges overlap
 - its base time is before that of the same hub's last accepted batch
 - it would give a sensor two samples for one time, by listing it twice, by an interval of zero, or
   by repeating a time that's already in its series
 
 ## What's proved
-For any folder, and whatever the Go module answers:
+For any folder whose files don't change while they're read, and whatever the Go module answers:
 - Each entry that the folder's listing gives is merged whole, or changes nothing and is listed once.
   The entries are taken in order of name, byte by byte.
 - The Go module is asked once about each file that was read, and is sent that file's whole header.
+- However large a file is, no read asks for more than the longest header, which is 786 KB.
 - A batch that was read and decoded is rejected exactly when its counts, ranges, base time or sample
   times break the rules above.
 - The reason for a rejection is true of that file, with the sensors, sizes and times that it names.
@@ -76,5 +77,8 @@ just past the entries that it returned, and within the file. If not, the command
   damaged headers.
 - How a row and a rejection are put into words. The whole command, with its reasons, is compared with
   a plain model, and every 16-bit float with Python's reading of it.
+- That no more of a file is read than its first 786 KB and its sensors' ranges.
+- That a file which is rewritten while it's read never gives a mix of old and new samples. A change
+  is noticed by the file's size and modification time.
 - Wrong arguments, links and pipes in the folder, and a full disk.
 - How the command stops when the Go code goes wrong. test/faulty_decoder.py builds a faulty copy.

@@ -1,5 +1,7 @@
 // Pulls each sensor's samples out of a batch's payload.
 import half { F16 }
+import io
+import system { FsError }
 import time
 import ./decoder { Decoder, Entry, Header, Undecodable }
 import ./layout
@@ -18,35 +20,83 @@ pub type Run { pub readonly sensor: u32, pub readonly samples: List<Sample> }
 pub type Batch { pub readonly hub: u32, pub readonly base: u32, pub readonly runs: List<Run> }
   claim @runs.all_distinct(run => run.sensor)
 
-pub fn Batch.decode(file: [u8]) -> Batch {
+// A file may be larger than memory, so this reads only its header and then its sensors' ranges.
+pub fn Batch.read(file: io.File) -> Batch {
   // The Go decoder is asked once, about this file, and its refusal is passed on as it is.
-  claim Decoder.decode.calls.size == 1
-  claim before Decoder.decode(sent) { has_whole_header(sent, file) }
-  claim every Decoder.decode(_) failed problem { fails Undecodable(found) and found == problem }
-
-  claim every Decoder.decode(_) returned decoded {
-    succeeds == layout.is_possible(decoded.entries, file.size - decoded.payload_start)
-      and if succeeds { is_batch_of(result, decoded, file[decoded.payload_start..]) }
+  claim Decoder.decode.calls.size <= 1 and (Decoder.decode called or fails io.Error)
+  claim before Decoder.decode(sent) {
+    every contents: List<u8> {
+      if io.holds(file.name, contents) { has_whole_header(sent, contents) }
+    }
   }
 
-  // However it ends, the result or the reason is true of this file.
-  claim if succeeds { decodes_to(file, result) }
-  claim if fails Undecodable(problem) { is_undecodable(file, problem) }
-  claim if fails layout.Fault(fault) { has_fault(file, fault) }
+  claim every Decoder.decode(_) failed problem { fails Undecodable(found) and found == problem }
 
-  // The Go process gets a copy of its argument, so it isn't sent more than it could need.
-  header = Decoder.decode(file.first_items(decoder.max_header_size))
-  Batch.extract(header, file[header.payload_start..])
+  // However it ends, the result or the reason is true of this file.
+  claim every contents: List<u8> {
+    if succeeds and io.holds(file.name, contents) { decodes_to(contents, result) }
+  }
+
+  claim every contents: List<u8> {
+    if fails Undecodable(problem) and io.holds(file.name, contents) {
+      is_undecodable(contents, problem)
+    }
+  }
+
+  claim every contents: List<u8> {
+    if fails layout.Fault(fault) and io.holds(file.name, contents) { has_fault(contents, fault) }
+  }
+
+  claim if fails io.Error(error) { is_unreadable(file.name, error.reason) }
+
+  stat = file.stat()
+  size = file.size()
+  header = Decoder.decode(read_part(file, 0, min(size, decoder.max_header_size)))
+  layout.check(header.entries, size - header.payload_start)
+
+  var runs = List<Run>()
+  for done, entry in header.entries {
+    invariant runs.size == done
+      and every i in 0..done { runs[i].sensor == header.entries[i].sensor }
+    invariant every contents: List<u8> {
+      if io.holds(file.name, contents) {
+        contents.size == size and every i in 0..done {
+          is_run_of(runs[i], header.entries[i], header.base, contents[header.payload_start..])
+        }
+      }
+    }
+
+    range = read_part(file, header.payload_start + entry.offset, layout.sample_size * entry.count)
+    runs.push(decode_run(entry, header.base, range))
+  }
+
+  // A change between the reads could have paired this header with another batch's payload.
+  if file.stat() != stat { fail file.error(:changed) }
+  Batch { hub: header.hub, base: header.base, runs }
 }
 
-fn Batch.extract(header: Header, payload: [u8]) -> Batch {
-  claim succeeds == layout.is_possible(header.entries, payload.size)
-  claim if succeeds { is_batch_of(result, header, payload) }
-  claim if fails fault { fault.is_true_of(header.entries, payload.size) }
+// The part was within the file when its size was taken.
+fn read_part(file: io.File, at: Int, size: Int) -> List<u8> {
+  file.read_exact(at, size) else fail file.error(:changed)
+}
 
-  layout.check(header.entries, payload.size)
-  runs = header.entries.map(entry => read_run(entry, header.base, payload))
-  Batch { hub: header.hub, base: header.base, runs }
+// The system gave this reason, or else the file really changed.
+pub spec fn is_unreadable(name: Str, reason: FsError) -> Bool {
+  (any io.File.stat(file) failed error { file.name == name and error.reason == reason })
+    or (any io.File.size(file) failed error { file.name == name and error.reason == reason })
+    or (any io.File.read_exact(file, _, _) failed error {
+      file.name == name and error.reason == reason
+    })
+    or (reason == :changed and has_changed(name))
+}
+
+// Two looks at the file differed, or no contents would agree with all that was read.
+spec fn has_changed(name: Str) -> Bool {
+  (any io.File.stat(file) returned first {
+    any io.File.stat(same) returned second {
+      file.name == name and same.name == name and first != second
+    }
+  }) or every contents: List<u8> { not io.holds(name, contents) }
 }
 
 // These three say what follows from an answer that the Go decoder gave about this file.
@@ -95,12 +145,12 @@ spec fn is_run_of(run: Run, entry: Entry, base: Int, payload: [u8]) -> Bool {
     }
 }
 
-fn read_run(entry: Entry, base: u32, payload: [u8]) -> Run {
-  proved require layout.is_possible_alone(entry, payload.size)
-  claim is_run_of(result, entry, base, payload)
+fn decode_run(entry: Entry, base: u32, range: [u8]) -> Run {
+  proved require range.size == 2 * entry.count and (entry.interval > 0 or entry.count == 1)
+  claim is_run_of(result, Entry { ..entry, offset: 0 }, base, range)
 
   samples = List.filled_by(entry.count, i => {
-    bits = payload.be16(entry.offset + layout.sample_size * i) else panic("the range was checked")
+    bits = range.be16(layout.sample_size * i) else panic("the range holds every sample")
     Sample { time: base + i * entry.interval, value: F16.from_bits(bits) }
   })
 

@@ -1,4 +1,4 @@
-import ./fixtures { encode, entry }
+import ./fixtures { encode, entry, read_back }
 
 fn Run.readings(self) -> List<(Int, F32)> {
   @samples.map(sample => (Int(sample.time), sample.value.to_f32()))
@@ -7,7 +7,7 @@ fn Run.readings(self) -> List<(Int, F32)> {
 test "each sensor gets its own range of the payload, an interval apart" {
   // After a spare byte come 1, -2.5 and 65,504.
   payload: List<u8> = [0xff, 0x3c, 0x00, 0xc1, 0x00, 0x7b, 0xff]
-  batch = Batch.decode(encode(4, 1000, [entry(9, 3, 2, interval: 15), entry(7, 1, 1)], payload))
+  batch = read_back(encode(4, 1000, [entry(9, 3, 2, interval: 15), entry(7, 1, 1)], payload))
   expect batch.hub == 4 and batch.base == 1000
   expect batch.runs.map(run => run.sensor) == [9, 7]
   expect batch.runs[0].readings() == [(1000, -2.5), (1015, 65504.0)]
@@ -15,7 +15,7 @@ test "each sensor gets its own range of the payload, an interval apart" {
 }
 
 test "the header's bytes don't count as payload" {
-  expect Batch.decode(encode(4, 1000, [entry(7, 0, 2)], [0, 0, 0])) fails layout.Fault.past_payload(
+  expect read_back(encode(4, 1000, [entry(7, 0, 2)], [0, 0, 0])) fails layout.Fault.past_payload(
     7,
     4,
     3,
@@ -24,7 +24,7 @@ test "the header's bytes don't count as payload" {
 
 test "the latest time that a header can give is kept exactly" {
   longest = entry(7, 0, 0xffff, interval: 0xffff)
-  batch = Batch.decode(encode(4, 0xffff_ffff, [longest], List.filled(2 * 0xffff, u8(0))))
+  batch = read_back(encode(4, 0xffff_ffff, [longest], List.filled(2 * 0xffff, u8(0))))
   expect batch.runs[0].samples.last()?.time == 8_589_737_985
 }
 
@@ -32,6 +32,6 @@ test "a damaged batch is decoded or refused, without a panic" (position: u8, new
   var file = encode(4, 1000, [entry(9, 2, 2), entry(7, 0, 1)], [1, 2, 3, 4, 5, 6])
   at = Int(position) % file.size
   if new_byte is some(byte) { file[at] = byte } else { file.truncate(at) }
-  batch = Batch.decode(file) catch _ { return }
+  batch = read_back(file) catch _ { return }
   expect new_byte is not none and batch.runs.sum(run => run.samples.size) <= 9
 }

@@ -1,5 +1,9 @@
 // Builds batch files for the tests, as a hub would.
 import half { F16 }
+import io
+import system { Disk, FakeDisk, Fs }
+import unix { FileControl, FileInfo }
+import ./batch { Batch }
 import ./decoder { Entry }
 
 pub fn entry(sensor: u32, offset: u32, count: u16, interval: u16 = 60) -> Entry {
@@ -32,4 +36,11 @@ pub fn encode_runs(hub: u32, base: u32, runs: [(u32, List<F32>)], interval: u16 
   }
 
   encode(hub, base, entries, payload)
+}
+
+// Reads a batch from a file that holds these bytes.
+pub fn read_back(bytes: [u8]) -> Batch {
+  var disk = FakeDisk.new()
+  disk.files["batch"] = copy bytes
+  with Fs, Disk, FileInfo, FileControl = take disk { Batch.read(io.open("batch")) }
 }

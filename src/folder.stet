@@ -1,7 +1,7 @@
 // Goes through a folder, and either merges or rejects each of its files.
 import io
 import system { FsError }
-import ./batch { Batch, decodes_to, has_fault, is_undecodable }
+import ./batch { Batch, decodes_to, has_fault, is_undecodable, is_unreadable }
 import ./decoder { Undecodable }
 import ./layout { Fault }
 import ./merge { Conflict, Merged }
@@ -51,12 +51,21 @@ spec fn rejected_in(verdicts: [Verdict]) -> [Rejection] {
 // Whether the verdict follows from the file of that name, and the batches accepted before it.
 spec fn is_right(verdict: Verdict, earlier: [Batch]) -> Bool {
   if verdict.fate is :rejected(:unreadable(reason)) {
-    any io.Folder.read(_, name, _) failed error { name == verdict.name and error.reason == reason }
+    has_failed_to_read(verdict.name, reason)
   } else {
-    any io.Folder.read(_, name, _) returned file {
-      name == verdict.name and is_fate_of(verdict.fate, file, earlier)
+    any io.Folder.open(_, name) returned file {
+      name == verdict.name and every contents: List<u8> {
+        if io.holds(file.name, contents) { is_fate_of(verdict.fate, contents, earlier) }
+      }
     }
   }
+}
+
+spec fn has_failed_to_read(name: Str, reason: FsError) -> Bool {
+  (any io.Folder.open(_, opened) failed error { opened == name and error.reason == reason })
+    or any io.Folder.open(_, opened) returned file {
+      opened == name and is_unreadable(file.name, reason)
+    }
 }
 
 spec fn is_fate_of(fate: Fate, file: [u8], earlier: [Batch]) -> Bool {
@@ -98,10 +107,7 @@ pub fn merge_folder(path: Path) -> Outcome {
   // It's this folder that is listed and read, and no file of it can make the whole run fail.
   claim before io.Folder.open_to_read(opened) { opened == path }
   claim before io.Folder.list_names(listed, _) { is_opened(listed) }
-  claim before io.Folder.read(from, _, max_bytes) {
-    is_opened(from) and max_bytes == system.no_limit
-  }
-
+  claim before io.Folder.open(from, _) { is_opened(from) }
   claim if fails {
     io.Folder.open_to_read failed _ or io.Folder.list_names failed _
   }
@@ -141,9 +147,9 @@ fn Outcome.add_file(edit self, folder: io.Folder, name: Str) {
     and verdict.name == name
     and is_right(verdict, old @merged.accepted)
 
-  file = folder.read(name) catch error { return @reject(name, :unreadable(error.reason)) }
-  batch = Batch.decode(file) catch failure {
+  batch = Batch.read(folder.open(name)) catch failure {
     return @reject(name, match failure {
+      io.Error(error) => :unreadable(error.reason)
       Undecodable(problem) => :undecodable(problem)
       Fault(fault) => :impossible(fault)
     })

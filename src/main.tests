@@ -1,5 +1,6 @@
 // These tests run the real main, with the real Go decoder, on a simulated machine.
 import half { F16 }
+import sim
 import system
 import server/scenarios { CommandResult, run_command, start_command, write_file }
 import ./decoder { Entry }
@@ -97,6 +98,37 @@ test "names are ordered byte by byte, and not by case, number or language" with 
   }
 
   with_batches(files.reversed(), () => { expect run_command("in") == CommandResult { stdout } })
+}
+
+test "a batch that's rewritten as it's read isn't mixed with its new bytes" with scenarios {
+  first = encode_runs(1, 0, [(7, [1.0]), (8, [2.0])])
+  same_size = encode_runs(1, 1, [(7, [3.0]), (8, [4.0])])
+  shorter = encode_runs(1, 2, [(9, [5.0])])
+  (second, second_rows) = each(
+    (same_size, "7,1970-01-01T00:00:01Z,3\n8,1970-01-01T00:00:01Z,4\n"),
+    (shorter, "9,1970-01-01T00:00:02Z,5\n"),
+  )
+
+  with_batches([("a", first)], () => {
+    operation = each(1..=20)
+    (outcome, rewrite) = sim.pause_at_file_operation(
+      operation,
+      1m,
+      () => run_command("in"),
+      _ => write_file("in/a", second),
+    )
+
+    if operation == 20 { expect rewrite is none }  // So no operation was left out.
+    expect [
+      CommandResult { stdout: heading + "7,1970-01-01T00:00:00Z,1\n8,1970-01-01T00:00:00Z,2\n" },
+      CommandResult { stdout: heading + second_rows },
+      CommandResult {
+        exit_code: 1,
+        stdout: heading,
+        stderr: "rejected a: it can't be read: it has changed since it was read\n",
+      },
+    ].has(outcome)
+  })
 }
 
 test "an empty folder has no series, and a missing one is an error" with scenarios {

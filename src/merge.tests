@@ -1,8 +1,8 @@
-import ./fixtures { encode_runs }
+import ./fixtures { encode_runs, read_back }
 
 // The samples are a minute apart.
 fn batch_of(hub: u32, base: u32, runs: [(u32, List<F32>)]) -> Batch {
-  Batch.decode(encode_runs(hub, base, runs))
+  read_back(encode_runs(hub, base, runs))
 }
 
 fn Merged.readings(self, sensor: u32) -> List<(Int, F32)> {

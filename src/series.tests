@@ -1,8 +1,7 @@
-import ./batch { Batch }
-import ./fixtures { encode_runs }
+import ./fixtures { encode_runs, read_back }
 
 fn run_of(base: u32, interval: u16, values: [F32]) -> Run {
-  Batch.decode(encode_runs(1, base, [(7, copy values)], interval)).runs[0]
+  read_back(encode_runs(1, base, [(7, copy values)], interval)).runs[0]
 }
 
 test "runs are interleaved by time, whatever order they come in" {

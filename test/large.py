@@ -63,6 +63,16 @@ def a_second_hub_interleaves_with_all_of_the_first():
     assert rows == [(s, MIDNIGHT + 30 * i, i % 2) for s in sensors for i in range(120 * hours)]
 
 
+def the_farthest_range_is_read():
+    Path("far").mkdir()
+    with open("far/0", "wb") as sparse:
+        sparse.write(encode(1, MIDNIGHT, [(7, 0xFFFFFFFF, 1, 0)], b""))
+        sparse.seek(0xFFFFFFFF, os.SEEK_CUR)
+        sparse.write(halves(21.5))
+    done = subprocess.run([os.environ["PROGRAM"], "far"], capture_output=True, text=True, check=True)
+    assert done.stdout == "sensor,time,value\n7,2027-01-07T00:00:00Z,21.5\n"
+
+
 def a_full_disk_is_reported_however_much_output_is_lost():
     # The rows come to 100 MB, which is more than the runtime lets a program lose unawares.
     entries = [(sensor, 2 * MOST * sensor, MOST, 1) for sensor in range(60)]
@@ -77,5 +87,6 @@ def a_full_disk_is_reported_however_much_output_is_lost():
 every_half_float_reads_back_at_the_latest_times()
 the_longest_header_is_checked()
 a_second_hub_interleaves_with_all_of_the_first()
+the_farthest_range_is_read()
 if os.path.exists("/dev/full"):
     a_full_disk_is_reported_however_much_output_is_lost()
