@@ -2,7 +2,7 @@
 import io
 import system { FsError }
 import ./batch { Batch, decodes_to, has_fault, is_undecodable, is_unreadable }
-import ./decoder { Undecodable }
+import ./decoder { Decoder, Undecodable }
 import ./layout { Fault }
 import ./merge { Conflict, Merged }
 
@@ -146,6 +146,7 @@ fn Outcome.add_file(edit self, folder: io.Folder, name: Str) {
     and identical(@verdicts, old @verdicts + [verdict])
     and verdict.name == name
     and is_right(verdict, old @merged.accepted)
+  claim Decoder.decode.calls.size <= 1
 
   batch = Batch.read(folder.open(name)) catch failure {
     return @reject(name, match failure {
