@@ -8,9 +8,16 @@
    well-formed batch that's dated far in the future does shut them out, until its file is removed.
 3. **What if a sensor gets two samples for one time,** as from a repeated upload? A series can't hold
    both, and an accepted sample can't be dropped. So the later batch is rejected whole, even if the
-   values agree. That's a reason to reject that SPEC.md doesn't list.
+   values agree, and its other samples go with it. That's a reason to reject that SPEC.md doesn't
+   list. A repeat whose times are shifted, even by a second, is accepted beside the first.
 4. **Are sensor ids unique in the building?** Here they are: two hubs that report sensor 7 feed one
    series.
+5. **Should payload bytes that are outside every range reject a batch?** SPEC.md doesn't say so, and
+   here they're ignored. But then two faults pass with exit code 0. If two batches are joined in one
+   file, the second is lost. If damage lowers a header's number of sensors, the entries that are
+   left over are read as samples. Rejecting such a batch would catch both, and would shut out any
+   hub that pads its payload. Other damage, as to a sample or a sensor id, would take a checksum to
+   notice.
 
 ## Rules that must always hold
 1. A batch gives no samples if a sensor's range runs past the payload, two ranges overlap, or a count
@@ -25,14 +32,13 @@
 ## Other rules
 - A base time equal to the previous batch's isn't "before" it.
 - A header that lists no sensors has a count of zero, and is rejected.
-- Ranges may touch, leave gaps, come in any order and start at an odd offset. Payload bytes outside
-  every range are ignored.
+- Ranges may touch, leave gaps, come in any order and start at an odd offset.
 - A NaN or an infinity is a sample like any other.
 - A batch with several faults is listed once, with the first that's found.
 - Every entry of the folder counts as a batch, whatever its name. A subfolder, a link or a pipe is
   listed as rejected, and isn't entered or followed.
 - A rejected file's name is quoted and escaped unless it's a plain word. One with about 250 bytes
-  that aren't UTF-8 is cut short.
+  that aren't UTF-8 is cut short, so two such names may look alike.
 - If the list of rejections can't be written, the series are still printed, and only exit code 3
   says so.
 - A value is printed as the 32-bit float that equals it, as in `0.099975586`, `5.9604645e-8`, `-0`,

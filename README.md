@@ -29,8 +29,8 @@ or it exits with 2. If the Go code crashes or gives an impossible answer, the co
 exits with 101, and prints no series and no rejections.
 
 Batches are taken in order of file name, byte by byte, so **names have to sort in upload order**: pad
-numbers with zeros. The series are held in memory. A month of samples from 500 sensors, one a minute,
-takes about 4 seconds and 220 MB.
+numbers with zeros. The series are held in memory. A month of samples from 500 sensors, one a
+minute, takes about 4 seconds and 220 MB.
 
 ## A batch
 Numbers are unsigned and big-endian, and their sizes here are in bytes.
