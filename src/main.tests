@@ -73,6 +73,31 @@ test "each rejected batch is listed with its reason, and gives no samples" with 
   })
 }
 
+// Hub 1's batch, with 21 and 21.5 for sensor 7, and 40 and 42 for sensor 8.
+fn sound_batch() -> List<u8> {
+  encode_runs(1, 1_799_292_420, [(7, [21.0, 21.5]), (8, [40.0, 42.0])])
+}
+
+fn next_batch() -> List<u8> {
+  encode_runs(1, 1_799_292_540, [(7, [24.0, 25.0]), (8, [41.0, 43.0])])
+}
+
+test "a file that holds two batches is rejected" with scenarios {
+  stderr = "rejected 1.hub: its payload has 48 bytes after its last range\n"
+  with_batches([("1.hub", sound_batch() + next_batch())], () => {
+    expect run_command("in") == CommandResult { exit_code: 1, stdout: heading, stderr }
+  })
+}
+
+test "a batch whose number of sensors was lowered is rejected" with scenarios {
+  var damaged = sound_batch()
+  damaged[7] = 1
+  stderr = "rejected 1.hub: its payload has 16 bytes after its last range\n"
+  with_batches([("1.hub", damaged)], () => {
+    expect run_command("in") == CommandResult { exit_code: 1, stdout: heading, stderr }
+  })
+}
+
 test "names are ordered byte by byte, and not by case, number or language" with scenarios {
   in_order: List<List<u8>> = [
     concat([".hidden"]),
