@@ -104,7 +104,7 @@ pub spec fn decodes_to(file: [u8], batch: Batch) -> Bool {
   any Decoder.decode(sent) returned header {
     has_whole_header(sent, file)
       and header.payload_start <= file.size
-      and layout.is_possible(header.entries, file.size - header.payload_start)
+      and layout.is_sound(header.entries, file.size - header.payload_start)
       and is_batch_of(batch, header, file[header.payload_start..])
   }
 }

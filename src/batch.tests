@@ -35,3 +35,39 @@ test "a damaged batch is decoded or refused, without a panic" (position: u8, new
   batch = read_back(file) catch _ { return }
   expect new_byte is not none and batch.runs.sum(run => run.samples.size) <= 9
 }
+
+data Span { gap: u8, count: u8 }
+type Padding = u8 where it <= 11
+
+// Lays out a range for each span, and lists them starting from any one. The payload's bytes repeat
+// the filler.
+fn sound_file(spans: [Span], first: u8, padding: Padding, filler: [u8]) -> List<u8> {
+  var entries = List<Entry>(), end = 0
+  for sensor, span in spans {
+    entries.push(entry(u32(sensor), u32(end + span.gap), u16(span.count) + 1))
+    end += span.gap + 2 * (span.count + 1)
+  }
+
+  start = Int(first) % entries.size
+  payload = List.filled_by(end + padding, i => filler[i % filler.size])
+  encode(4, 1000, entries[start..] + entries[..start], payload)
+}
+
+test "an accepted batch is refused with another appended, or with any other number of sensors" (
+  span: Span,
+  more_spans: List<Span>,
+  first: u8,
+  padding: Padding,
+  filler: List<u8>,
+  appended: List<Entry>,
+) {
+  spans = [span] + more_spans
+  var file = sound_file(spans, first, padding, filler + [0])
+  expect read_back(file).runs.size == spans.size
+  expect read_back(file + encode(4, 1060, appended, filler)) fails layout.Fault(_)
+  for sensors in 0..=spans.size + 3 {
+    if sensors == spans.size { continue }
+    file[6..8].copy_from(u16(sensors).be_bytes())
+    expect read_back(file) fails layout.Fault(_) | Undecodable(_)
+  }
+}

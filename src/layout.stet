@@ -48,6 +48,29 @@ spec fn is_apart(a: Entry, b: Entry) -> Bool {
   a.offset + 2 * a.count <= b.offset or b.offset + 2 * b.count <= a.offset
 }
 
+// Some range ends within 11 bytes of the payload's end, so whatever follows it is only padding.
+pub spec fn reaches_end(entries: [Entry], payload_size: Int) -> Bool {
+  any entry in entries { payload_size - (entry.offset + 2 * entry.count) <= 11 }
+}
+
+pub spec fn is_sound(entries: [Entry], payload_size: Int) -> Bool {
+  is_possible(entries, payload_size) and reaches_end(entries, payload_size)
+}
+
+// No batch can hide behind another, since even its prefix is 16 bytes.
+pub proof fn appending_is_noticed(entries: [Entry], payload_size: Size, appended: Size) {
+  require appended >= 16
+  claim not (is_sound(entries, payload_size) and is_sound(entries, payload_size + appended))
+}
+
+// No file is sound with two numbers of sensors. Each entry that's left out becomes 12 bytes of
+// payload.
+pub proof fn miscounting_is_noticed(entries: [Entry], payload_size: Size, fewer: Size) {
+  require fewer < entries.size
+  claim not (is_sound(entries, payload_size)
+    and is_sound(entries[..fewer], payload_size + 12 * (entries.size - fewer)))
+}
+
 // Whether the header really has this fault, with the sensors and the numbers that it names.
 pub spec fn Fault.is_true_of(self, entries: [Entry], payload_size: Int) -> Bool {
   match self {
