@@ -12,12 +12,6 @@
    list. A repeat whose times are shifted, even by a second, is accepted beside the first.
 4. **Are sensor ids unique in the building?** Here they are: two hubs that report sensor 7 feed one
    series.
-5. **Should payload bytes that are outside every range reject a batch?** SPEC.md doesn't say so, and
-   here they're ignored. But then two faults pass with exit code 0. If two batches are joined in one
-   file, the second is lost. If damage lowers a header's number of sensors, the entries that are
-   left over are read as samples. Rejecting such a batch would catch both, and would shut out any
-   hub that pads its payload. Other damage, as to a sample or a sensor id, would take a checksum to
-   notice.
 
 ## Rules that must always hold
 1. A batch gives no samples if a sensor's range runs past the payload, two ranges overlap, or a count
@@ -28,13 +22,20 @@
 4. Each series is strictly increasing in time.
 5. No batch is lost silently. It's merged whole, or it changes nothing and is listed with a reason,
    and a batch with nothing wrong is never rejected.
+6. A batch that would be accepted is rejected, and gives no samples, if another batch is appended to
+   it or only its number of sensors is changed.
 
 ## Other rules
 - A base time equal to the previous batch's isn't "before" it.
 - A header that lists no sensors has a count of zero, and is rejected.
 - Ranges may touch, leave gaps, come in any order and start at an odd offset.
 - A NaN or an infinity is a sample like any other.
-- A batch with several faults is listed once, with the first that's found.
+- A batch with several faults is listed once, with the first that's found. Bytes after its last
+  range are the reason only if it was read and decoded, and has no fault in its own counts, ranges,
+  intervals or list of sensors. They come before a backward base time, and a time that's already in
+  a series.
+- Bytes after the last range are counted from the file's size, so gigabytes of them take no longer
+  to reject than a few.
 - Every entry of the folder counts as a batch, whatever its name. A subfolder, a link or a pipe is
   listed as rejected, and isn't entered or followed.
 - A rejected file's name is quoted and escaped unless it's a plain word. One with about 250 bytes

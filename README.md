@@ -44,9 +44,15 @@ Numbers are unsigned and big-endian, and their sizes here are in bytes.
 A batch is rejected whole if:
 - it can't be read, it changes while it's being read, or its header can't be decoded
 - a count is zero, a range runs past the payload, or two ranges overlap
+- its payload has 12 or more bytes after the range that ends last, whatever they hold
 - its base time is before that of the same hub's last accepted batch
 - it would give a sensor two samples for one time, by listing it twice, by an interval of zero, or
   by repeating a time that's already in its series
+
+Up to 11 bytes after the last range are padding, and gaps of any size may come before and between
+the ranges. So a batch is rejected if another was appended to it, or if its number of sensors was
+damaged. But a batch has no checksum, and **other damage, as to a sample or a sensor id, can pass
+unnoticed.**
 
 ## What's proved
 For any folder whose files don't change while they're read, and whatever the Go module answers:
@@ -54,8 +60,11 @@ For any folder whose files don't change while they're read, and whatever the Go 
   The entries are taken in order of name, byte by byte.
 - The Go module is asked once about each file that was read, and is sent that file's whole header.
 - However large a file is, no read asks for more than the longest header, which is 786 KB.
-- A batch that was read and decoded is rejected exactly when its counts, ranges, base time or sample
-  times break the rules above.
+- A batch that was read and decoded is rejected exactly when its counts, ranges, padding, base time
+  or sample times break the rules above.
+- A header and payload that pass those checks fail them if the payload grows by 16 bytes or more, as
+  with a second batch, or if entries move from the header's end to the payload or back, as with a
+  wrong number of sensors.
 - The reason for a rejection is true of that file, with the sensors, sizes and times that it names.
   If the file couldn't be read or decoded, it's the reason that the system or the Go module gave.
 - Each accepted sample has the bits that its range holds and the time that the header gives it. It
@@ -75,6 +84,8 @@ just past the entries that it returned, and within the file. If not, the command
 **Only tested:**
 - That the Go module reads a header correctly. It's compared with a plain reading, on sound and
   damaged headers.
+- That a whole file is rejected with a batch appended or its number of sensors changed, since that
+  depends on how the Go module reads it.
 - How a row and a rejection are put into words. The whole command, with its reasons, is compared with
   a plain model, and every 16-bit float with Python's reading of it.
 - That no more of a file is read than its first 786 KB and its sensors' ranges.

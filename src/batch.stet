@@ -52,7 +52,8 @@ pub fn Batch.read(file: io.File) -> Batch {
   stat = file.stat()
   size = file.size()
   header = Decoder.decode(read_part(file, 0, min(size, decoder.max_header_size)))
-  layout.check(header.entries, size - header.payload_start)
+  payload_size = size - header.payload_start
+  layout.check(header.entries, payload_size)
 
   var runs = List<Run>()
   for done, entry in header.entries {
@@ -72,6 +73,9 @@ pub fn Batch.read(file: io.File) -> Batch {
 
   // A change between the reads could have paired this header with another batch's payload.
   if file.stat() != stat { fail file.error(:changed) }
+
+  // This comes last, so that a file which can't be read, or has changed, is rejected for that.
+  layout.check_end(header.entries, payload_size)
   Batch { hub: header.hub, base: header.base, runs }
 }
 

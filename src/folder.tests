@@ -12,15 +12,37 @@ fn bytes_read() -> Int {
 }
 
 // A file may be larger than memory, so reading all of one could end the whole run.
-test "no more of a large file is read than a header, and the samples that it gives" {
-  (start, accepted) = each(
-    (concat(["a backup, and not a batch"]), 0),
-    (encode(1, 60, [entry(7, 0, 0)], []), 0),
-    (encode(1, 60, [entry(7, 0, 1)], []), 1),
-    (encode(1, 60, [entry(7, 1_999_000, 1)], []), 1),
+test "no more of a large file is read than a header, and the ranges that it lists" {
+  (start, samples, rejected) = each(
+    (concat(["a backup, and not a batch"]), 0, 1),
+    (encode(1, 60, [entry(7, 0, 0)], []), 0, 1),
+    (encode(1, 60, [entry(7, 0, 1)], []), 1, 1),
+    (encode(1, 60, [entry(7, 1_999_000, 1)], []), 1, 1),
+    (encode(1, 60, [entry(7, 1_999_998, 1)], []), 1, 0),
   )
 
   Fs.files["in/large"] = start + List.filled(2_000_000, u8(0))
-  expect merge_folder("in").rejections.size == 1 - accepted
-  expect 0 < bytes_read() <= decoder.max_header_size + 2 * accepted
+  expect merge_folder("in").rejections.size == rejected
+  expect 0 < bytes_read() <= decoder.max_header_size + 2 * samples
+}
+
+fn rejections_when_call_fails(file: [u8], call: Int) -> List<Rejection> {
+  var disk = FakeDisk.new()
+  disk.files["in/a"] = copy file
+  disk.failing_calls = [call]
+  with Fs, Disk, FileInfo, FileControl = take disk { merge_folder("in").rejections }
+}
+
+test "a batch that can't be read keeps that reason, whatever follows its last range" {
+  sound = encode(1, 60, [entry(7, 0, 1)], [0, 0])
+  var failures = 0
+  for call in 0..30 {
+    expected = rejections_when_call_fails(sound, call) catch _ { continue }  // The folder failed.
+    if expected.is_empty() { continue }
+    failures += 1
+    expect rejections_when_call_fails(sound + List.filled(12, u8(0)), call) == expected
+  }
+
+  // Two calls open it, one reads its header, and one reads its range.
+  expect failures >= 4
 }

@@ -2,6 +2,7 @@
 import ./decoder { Entry }
 
 pub const sample_size = 2
+const max_padding = 11  // One less than an entry, so that a lost entry can't pass for padding.
 
 pub type Fault =
   | no_sensors
@@ -10,6 +11,7 @@ pub type Fault =
   | zero_interval(sensor: u32)
   | repeated_sensor(sensor: u32)
   | overlap(first: u32, second: u32)
+  | trailing_bytes(count: Int)
 
 Fault is Shown {
   fn text(self) -> Text {
@@ -21,6 +23,7 @@ Fault is Shown {
       :zero_interval(sensor) => "sensor {sensor} has several samples but an interval of zero"
       :repeated_sensor(sensor) => "sensor {sensor} is listed twice"
       :overlap(first, second) => "the ranges of sensors {first} and {second} overlap"
+      :trailing_bytes(count) => "its payload has {count} bytes after its last range"
     }
   }
 }
@@ -86,7 +89,15 @@ pub spec fn Fault.is_true_of(self, entries: [Entry], payload_size: Int) -> Bool 
     }
     :repeated_sensor(sensor) => is_repeated(sensor, entries)
     :overlap(first, second) => do_overlap(first, second, entries)
+    :trailing_bytes(count) => is_possible(entries, payload_size)  // Any other fault comes first.
+      and count >= 12
+      and is_last_end(payload_size - count, entries)
   }
+}
+
+spec fn is_last_end(end: Int, entries: [Entry]) -> Bool {
+  (any entry in entries { entry.offset + 2 * entry.count == end })
+    and every entry in entries { entry.offset + 2 * entry.count <= end }
 }
 
 spec fn is_repeated(sensor: u32, entries: [Entry]) -> Bool {
@@ -161,6 +172,16 @@ fn check_no_overlap(entries: [Entry]) {
       fail Fault.overlap(in_order[i - 1].sensor, in_order[i].sensor)
     }
   }
+}
+
+pub fn check_end(entries: [Entry], payload_size: Size) {
+  proved require is_possible(entries, payload_size)
+  claim succeeds == reaches_end(entries, payload_size)
+  claim if fails fault { fault.is_true_of(entries, payload_size) }
+
+  last = entries.max_by(entry => range_end(entry)) else panic("a possible header lists a sensor")
+  trailing = payload_size - range_end(last)
+  if trailing > max_padding { fail Fault.trailing_bytes(trailing) }
 }
 
 fn range_end(entry: Entry) -> Int { Int(entry.offset) + sample_size * Int(entry.count) }

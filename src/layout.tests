@@ -14,6 +14,14 @@ test "each fault names its sensors" {
   expect check([entry(1, 3, 1), entry(2, 8, 1), entry(3, 0, 2)], 10) fails :overlap(3, 1)
 }
 
+test "padding is counted from the range that ends last, wherever it's listed" {
+  (near, far) = (entry(1, 0, 9), entry(2, 100, 2))
+  entries = each([near, far], [far, near])
+  check_end(entries, each(104..=115))
+  expect check_end(entries, 116) fails :trailing_bytes(12)
+  expect check_end(entries, 1 << 40) fails :trailing_bytes(count) and count == (1 << 40) - 104
+}
+
 test "a lone sample needs no interval" { check([entry(1, 0, 1, interval: 0)], 2) }
 
 test "the end of a range doesn't wrap around" {

@@ -78,6 +78,15 @@ fn sound_batch() -> List<u8> {
   encode_runs(1, 1_799_292_420, [(7, [21.0, 21.5]), (8, [40.0, 42.0])])
 }
 
+const sound_output = """
+  sensor,time,value
+  7,2027-01-07T03:27:00Z,21
+  7,2027-01-07T03:28:00Z,21.5
+  8,2027-01-07T03:27:00Z,40
+  8,2027-01-07T03:28:00Z,42
+
+  """
+
 fn next_batch() -> List<u8> {
   encode_runs(1, 1_799_292_540, [(7, [24.0, 25.0]), (8, [41.0, 43.0])])
 }
@@ -95,6 +104,59 @@ test "a batch whose number of sensors was lowered is rejected" with scenarios {
   stderr = "rejected 1.hub: its payload has 16 bytes after its last range\n"
   with_batches([("1.hub", damaged)], () => {
     expect run_command("in") == CommandResult { exit_code: 1, stdout: heading, stderr }
+  })
+}
+
+test "11 bytes after the last range are padding, and 12 aren't, even as zeros" with scenarios {
+  files: List<(Text, List<u8>)> = [
+    ("1.hub", encode_runs(1, 1_799_292_420, [(7, [21.0])]) + "xxxxxxxxxxx".bytes),
+    ("2.hub", encode_runs(2, 1_799_292_420, [(8, [40.0])]) + List.filled(12, u8(0))),
+  ]
+  stdout = heading + "7,2027-01-07T03:27:00Z,21\n"
+  stderr = "rejected 2.hub: its payload has 12 bytes after its last range\n"
+  with_batches(files, () => {
+    expect run_command("in") == CommandResult { exit_code: 1, stdout, stderr }
+  })
+}
+
+test "longer gaps may come before and between the ranges" with scenarios {
+  payload =
+    concat(["x".repeat(16), [0x4d, 0x40, 0x4d, 0x60], "y".repeat(20), [0x51, 0, 0x51, 0x40]])
+  file = encode(1, 1_799_292_420, [entry(8, 40, 2), entry(7, 16, 2)], payload)
+  with_batches([("1.hub", file)], () => {
+    expect run_command("in") == CommandResult { stdout: sound_output }
+  })
+}
+
+test "a batch that goes on after its last range isn't its hub's previous one" with scenarios {
+  files: List<(Text, List<u8>)> = [
+    ("1.hub", next_batch() + List.filled(20, u8(0))),
+    ("2.hub", sound_batch()),
+  ]
+  stderr = "rejected 1.hub: its payload has 20 bytes after its last range\n"
+  with_batches(files, () => {
+    expect run_command("in") == CommandResult { exit_code: 1, stdout: sound_output, stderr }
+  })
+}
+
+test "trailing bytes are the reason after a batch's own faults, and before a conflict"
+    with scenarios {
+  overlapping = [entry(7, 0, 2), entry(8, 2, 2)]
+  files: List<(Text, List<u8>)> = [
+    ("1.hub", encode_runs(1, 1_799_292_540, [(7, [24.0])])),
+    ("2.hub", encode_runs(1, 1_799_292_420, [(7, [21.0])]) + List.filled(13, u8(0))),  // backward
+    ("3.hub", encode_runs(1, 1_799_292_540, [(7, [21.0])]) + List.filled(14, u8(0))),  // repeated
+    ("4.hub", encode(1, 1_799_292_420, overlapping, List.filled(36, u8(0)))),
+  ]
+  stdout = heading + "7,2027-01-07T03:29:00Z,24\n"
+  stderr = """
+    rejected 2.hub: its payload has 13 bytes after its last range
+    rejected 3.hub: its payload has 14 bytes after its last range
+    rejected 4.hub: the ranges of sensors 7 and 8 overlap
+
+    """
+  with_batches(files, () => {
+    expect run_command("in") == CommandResult { exit_code: 1, stdout, stderr }
   })
 }
 
@@ -178,10 +240,10 @@ test "a reader that goes away ends the command with 141" with scenarios {
 type Few = u8 where it <= 2
 type Several = u8 where it <= 9
 data Listing { sensor: Few, offset: Several, count: Few, interval: Few }
-data Upload { hub: Few, base: Several, first: Listing, second: Listing? }
+data Upload { hub: Few, base: Several, first: Listing, second: Listing?, extra_bytes: Several? }
 data Row { sensor: u32, time: Int, bits: u16 }
 
-const model_payload_size = 12
+fn Upload.payload_size(self) -> Int { 12 + Int(@extra_bytes else 0) }
 
 // Returns none if the header is impossible, whatever came before it.
 fn model_rows(base: Int, entries: [Entry], payload: [u8]) -> List<Row>? {
@@ -200,6 +262,17 @@ fn model_rows(base: Int, entries: [Entry], payload: [u8]) -> List<Row>? {
   rows
 }
 
+// Counts the bytes from the payload's end back to the nearest one that's in a range.
+fn model_trailing(entries: [Entry], payload_size: Int) -> Int {
+  for at in reverse 0..payload_size {
+    if entries.any(it => it.offset <= at < it.offset + 2 * it.count) {
+      return payload_size - 1 - at
+    }
+  }
+
+  payload_size
+}
+
 fn has_clash(rows: [Row]) -> Bool {
   Set.of(rows.map(row => (row.sensor, row.time))).size < rows.size
 }
@@ -207,7 +280,7 @@ fn has_clash(rows: [Row]) -> Bool {
 fn model_time(seconds: Int) -> Text { "1970-01-01T00:00:{seconds.zero_pad(2)}Z" }
 
 // The two functions below list every reason that's true, since the command may give any of them.
-fn header_reasons(entries: [Entry]) -> List<Text> {
+fn header_reasons(entries: [Entry], payload_size: Int) -> List<Text> {
   var reasons = List<Text>()
   for at, listed in entries {
     sensor = listed.sensor
@@ -217,8 +290,10 @@ fn header_reasons(entries: [Entry]) -> List<Text> {
       reasons.push("sensor {sensor} has several samples but an interval of zero")
     }
 
-    if end > model_payload_size {
-      reasons.push("sensor {sensor}'s range runs past the payload (it needs {end} bytes of 12)")
+    if end > payload_size {
+      reasons.push(
+        "sensor {sensor}'s range runs past the payload (it needs {end} bytes of {payload_size})"
+      )
     }
 
     for other_at, other in entries {
@@ -259,17 +334,21 @@ test "the command agrees with a plain model" (uploads: List<Upload>) with scenar
     name = number.zero_pad(6)
     listings = [some(upload.first), upload.second].filter_map(listing => listing)
     entries = listings.map(it => entry(it.sensor, it.offset, it.count, it.interval))
-    payload = List.filled_by(model_payload_size, i => u8.wrap(number * model_payload_size + i))
+    payload =
+      List.filled_by(upload.payload_size(), i => u8.wrap(number * upload.payload_size() + i))
     files.push((name, encode(upload.hub, upload.base, entries, payload)))
 
     is_backward = accepted.any(earlier => earlier.hub == upload.hub and upload.base < earlier.base)
     offered = model_rows(upload.base, entries, payload)
-    if offered is some(added) and not is_backward and not has_clash(rows + added) {
+    trailing = model_trailing(entries, payload.size)
+    if offered is some(own) and not has_clash(own) and trailing >= 12 {
+      rejected.push((name, ["its payload has {trailing} bytes after its last range"]))
+    } else if offered is some(added) and not is_backward and not has_clash(rows + added) {
       rows += added
       accepted.push(upload)
     } else {
       conflicts = conflict_reasons(upload, offered else [], accepted, rows)
-      rejected.push((name, header_reasons(entries) + conflicts))
+      rejected.push((name, header_reasons(entries, payload.size) + conflicts))
     }
   }
 

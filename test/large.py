@@ -73,6 +73,16 @@ def the_farthest_range_is_read():
     assert done.stdout == "sensor,time,value\n7,2027-01-07T00:00:00Z,21.5\n"
 
 
+def a_batch_with_a_terabyte_after_it_is_rejected_at_once():
+    Path("tail").mkdir()
+    with open("tail/0", "wb") as sparse:
+        sparse.write(encode(1, MIDNIGHT, [(7, 0, 1, 0)], halves(21.5)))
+        sparse.truncate(sparse.tell() + 10**12)
+    done = subprocess.run([os.environ["PROGRAM"], "tail"], capture_output=True, text=True, timeout=20)
+    assert (done.returncode, done.stdout) == (1, "sensor,time,value\n"), done
+    assert done.stderr == "rejected 0: its payload has 1000000000000 bytes after its last range\n"
+
+
 def a_full_disk_is_reported_however_much_output_is_lost():
     # The rows come to 100 MB, which is more than the runtime lets a program lose unawares.
     entries = [(sensor, 2 * MOST * sensor, MOST, 1) for sensor in range(60)]
@@ -88,5 +98,6 @@ every_half_float_reads_back_at_the_latest_times()
 the_longest_header_is_checked()
 a_second_hub_interleaves_with_all_of_the_first()
 the_farthest_range_is_read()
+a_batch_with_a_terabyte_after_it_is_rejected_at_once()
 if os.path.exists("/dev/full"):
     a_full_disk_is_reported_however_much_output_is_lost()
