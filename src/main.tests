@@ -187,6 +187,39 @@ test "names are ordered byte by byte, and not by case, number or language" with 
   with_batches(files.reversed(), () => { expect run_command("in") == CommandResult { stdout } })
 }
 
+// Changes the file `a` before each of the command's file operations in turn. An early change gives
+// the new file's result, and a late one the old file's. All those between have to be rejected.
+fn expect_change_is_noticed(
+  file: List<u8>,
+  old_result: CommandResult,
+  new_result: CommandResult,
+  change: fn(),
+) {
+  with_batches([], () => {
+    var results = List<CommandResult>()
+    for operation in 1..=20 {
+      write_file("in/a", file)
+      (outcome, changed) =
+        sim.pause_at_file_operation(operation, 1m, () => run_command("in"), _ => change())
+      if operation == 20 { expect changed is none }  // So no operation was left out.
+      results.push(outcome)
+    }
+
+    results.dedup()
+    expect results == [
+      new_result,
+      rejected_for("it can't be read: it has changed since it was read"),
+      old_result,
+    ]
+  })
+}
+
+fn accepted_as(rows: Str) -> CommandResult { CommandResult { stdout: heading + rows } }
+
+fn rejected_for(reason: Str) -> CommandResult {
+  CommandResult { exit_code: 1, stdout: heading, stderr: "rejected a: {reason}\n" }
+}
+
 test "a batch that's rewritten as it's read isn't mixed with its new bytes" with scenarios {
   first = encode_runs(1, 0, [(7, [1.0]), (8, [2.0])])
   same_size = encode_runs(1, 1, [(7, [3.0]), (8, [4.0])])
@@ -196,26 +229,36 @@ test "a batch that's rewritten as it's read isn't mixed with its new bytes" with
     (shorter, "9,1970-01-01T00:00:02Z,5\n"),
   )
 
-  with_batches([("a", first)], () => {
-    operation = each(1..=20)
-    (outcome, rewrite) = sim.pause_at_file_operation(
-      operation,
-      1m,
-      () => run_command("in"),
-      _ => write_file("in/a", second),
-    )
+  expect_change_is_noticed(
+    first,
+    accepted_as("7,1970-01-01T00:00:00Z,1\n8,1970-01-01T00:00:00Z,2\n"),
+    accepted_as(second_rows),
+    () => write_file("in/a", second),
+  )
+}
 
-    if operation == 20 { expect rewrite is none }  // So no operation was left out.
-    expect [
-      CommandResult { stdout: heading + "7,1970-01-01T00:00:00Z,1\n8,1970-01-01T00:00:00Z,2\n" },
-      CommandResult { stdout: heading + second_rows },
-      CommandResult {
-        exit_code: 1,
-        stdout: heading,
-        stderr: "rejected a: it can't be read: it has changed since it was read\n",
-      },
-    ].has(outcome)
-  })
+test "a rewrite is noticed in a batch with one sensor, whatever follows its range" with scenarios {
+  (trailing, old_result) = each(
+    (0, accepted_as("7,1970-01-01T00:00:00Z,1\n")),
+    (12, rejected_for("its payload has 12 bytes after its last range")),
+  )
+
+  expect_change_is_noticed(
+    encode_runs(1, 0, [(7, [1.0])]) + List.filled(trailing, u8(0)),
+    old_result,
+    accepted_as("7,1970-01-01T00:00:01Z,3\n"),
+    () => write_file("in/a", encode_runs(1, 1, [(7, [3.0])])),
+  )
+}
+
+test "a change of size is noticed, even if the modification time stays" with scenarios {
+  longer = encode_runs(1, 1, [(7, [3.0])]) + "x".bytes
+  expect_change_is_noticed(
+    encode_runs(1, 0, [(7, [1.0])]),
+    accepted_as("7,1970-01-01T00:00:00Z,1\n"),
+    accepted_as("7,1970-01-01T00:00:01Z,3\n"),
+    () => scenarios.main_host().edit_disk(disk => { disk.files["in/a"] = longer }),
+  )
 }
 
 test "an empty folder has no series, and a missing one is an error" with scenarios {
