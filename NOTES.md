@@ -24,6 +24,8 @@
    and a batch with nothing wrong is never rejected.
 6. A batch that would be accepted is rejected, and gives no samples, if another batch is appended to
    it or only its number of sensors is changed.
+7. A batch's header and its samples come from one version of its file, as far as size and
+   modification time can tell.
 
 ## Other rules
 - A base time equal to the previous batch's isn't "before" it.

@@ -55,6 +55,11 @@ damaged. But a batch has no checksum, and **other damage, as to a sample or a se
 unnoticed.**
 
 ## What's proved
+For any file, even one that changes while it's read: it gives samples only if its size and
+modification time were the same before its first read as after its last. So a batch's header and
+samples come from one version of its file, as far as those two can tell. They miss a rewrite that
+keeps the size and either puts the time back or falls within one tick of the disk's clock.
+
 For any folder whose files don't change while they're read, and whatever the Go module answers:
 - Each entry that the folder's listing gives is merged whole, or changes nothing and is listed once.
   The entries are taken in order of name, byte by byte.
@@ -89,7 +94,7 @@ just past the entries that it returned, and within the file. If not, the command
 - How a row and a rejection are put into words. The whole command, with its reasons, is compared with
   a plain model, and every 16-bit float with Python's reading of it.
 - That no more of a file is read than its first 786 KB and its sensors' ranges.
-- That a file which is rewritten while it's read never gives a mix of old and new samples. A change
-  is noticed by the file's size and modification time.
+- That a change, or a range that can't be read, is the reason given even if bytes follow the last
+  range.
 - Wrong arguments, links and pipes in the folder, and a full disk.
 - How the command stops when the Go code goes wrong. test/faulty_decoder.py builds a faulty copy.

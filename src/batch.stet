@@ -49,6 +49,17 @@ pub fn Batch.read(file: io.File) -> Batch {
 
   claim if fails io.Error(error) { is_unreadable(file.name, error.reason) }
 
+  // Whether or not the file changes, a batch comes from one version of it. Every read is between
+  // two looks at the file, and all the looks found the same size and modification time.
+  claim never uses files except [io.File.stat, io.File.size, io.File.read_exact]
+  claim before io.File.size(_) { io.File.stat returned _ }
+  claim before io.File.read_exact(_, _, _) { io.File.stat returned _ }
+  claim if succeeds {
+    (after io.File.size(_) returned _ { io.File.stat returned _ })
+      and (after io.File.read_exact(_, _, _) returned _ { io.File.stat returned _ })
+      and looks_agree()
+  }
+
   stat = file.stat()
   size = file.size()
   header = Decoder.decode(read_part(file, 0, min(size, decoder.max_header_size)))
@@ -101,6 +112,14 @@ spec fn has_changed(name: Str) -> Bool {
       file.name == name and same.name == name and first != second
     }
   }) or every contents: List<u8> { not io.holds(name, contents) }
+}
+
+spec fn looks_agree() -> Bool {
+  every io.File.stat(_) returned first {
+    every io.File.stat(_) returned second {
+      first.size == second.size and first.modified == second.modified
+    }
+  }
 }
 
 // These three say what follows from an answer that the Go decoder gave about this file.

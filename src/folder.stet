@@ -54,10 +54,19 @@ spec fn is_right(verdict: Verdict, earlier: [Batch]) -> Bool {
     has_failed_to_read(verdict.name, reason)
   } else {
     any io.Folder.open(_, name) returned file {
-      name == verdict.name and every contents: List<u8> {
+      name == verdict.name and is_read_from(file.name, verdict.fate) and every contents: List<u8> {
         if io.holds(file.name, contents) { is_fate_of(verdict.fate, contents, earlier) }
       }
     }
+  }
+}
+
+// Batch.read's claims say that its batch is from one version of a file, even one that changes.
+spec fn is_read_from(name: Str, fate: Fate) -> Bool {
+  if fate is :accepted(batch) {
+    any Batch.read(file) returned found { file.name == name and identical(found, batch) }
+  } else {
+    true
   }
 }
 
