@@ -24,9 +24,10 @@ Rejected batches go to standard error:
     rejected 0004.hub: its base time, 2027-01-06T23:50:00Z, is before hub 1's previous batch (2027-01-07T00:00:00Z)
 
 It exits with 0 if every batch was accepted, 1 if any was rejected, 2 for a wrong argument or a
-folder that can't be read, and 3 if output was lost. Keep the folder main.foreign beside the program,
-or it exits with 2. If the Go code crashes or gives an impossible answer, the command says so and
-exits with 101, and prints no series and no rejections.
+folder that can't be read, and 3 if output was lost. If the reader of the series goes away, as with
+`| head`, it ends quietly with 141. Keep the folder main.foreign beside the program, or it exits
+with 2. If the Go code crashes or gives an impossible answer, the command says so and exits with
+101, and prints no series and no rejections.
 
 Batches are taken in order of file name, byte by byte, so **names have to sort in upload order**: pad
 numbers with zeros. The series are held in memory. A month of samples from 500 sensors, one a
@@ -96,5 +97,5 @@ just past the entries that it returned, and within the file. If not, the command
 - That no more of a file is read than its first 786 KB and its sensors' ranges.
 - That a change, or a range that can't be read, is the reason given even if bytes follow the last
   range.
-- Wrong arguments, links and pipes in the folder, and a full disk.
+- Wrong arguments, links and pipes in the folder, a full disk, and a reader that goes away.
 - How the command stops when the Go code goes wrong. test/faulty_decoder.py builds a faulty copy.
