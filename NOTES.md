@@ -1,18 +1,5 @@
 # Notes
 
-## Open questions
-1. **What do real hubs send?** SPEC.md gives no byte layout, so this project defines one. It adds a
-   hub id to the header, and an interval for each sensor, since samples need times of their own.
-2. **Which batch is a hub's "previous" one?** Here it's the hub's last *accepted* batch, taking the
-   files in order of name, so that a damaged header can't shut out the good ones after it. But a
-   well-formed batch that's dated far in the future does shut them out, until its file is removed.
-3. **What if a sensor gets two samples for one time,** as from a repeated upload? A series can't hold
-   both, and an accepted sample can't be dropped. So the later batch is rejected whole, even if the
-   values agree, and its other samples go with it. That's a reason to reject that SPEC.md doesn't
-   list. A repeat whose times are shifted, even by a second, is accepted beside the first.
-4. **Are sensor ids unique in the building?** Here they are: two hubs that report sensor 7 feed one
-   series.
-
 ## Rules that must always hold
 1. A batch gives no samples if a sensor's range runs past the payload, two ranges overlap, or a count
    is zero.
@@ -28,6 +15,14 @@
    modification time can tell.
 
 ## Other rules
+- The byte layout is the one in README.md. It adds to SPEC.md a hub id in the header, and an interval
+  for each sensor.
+- A hub's previous batch is its last *accepted* one, in order of file name. So a damaged header can't
+  shut out the good ones after it. A sound batch that's dated far in the future does, until its file
+  is removed.
+- A time that's already in a series rejects the later batch whole, even if the values agree. A repeat
+  whose times are shifted, even by a second, is accepted beside the first.
+- Sensor ids are building-wide: two hubs that report sensor 7 feed one series.
 - A base time equal to the previous batch's isn't "before" it.
 - A header that lists no sensors has a count of zero, and is rejected.
 - Ranges may touch, leave gaps, come in any order and start at an odd offset.
