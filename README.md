@@ -21,7 +21,10 @@ The series go to standard output as CSV, by sensor and then by time:
 Rejected batches go to standard error:
 
     rejected 0003.hub: the ranges of sensors 7 and 8 overlap
-    rejected 0004.hub: its base time, 2027-01-06T23:50:00Z, is before hub 1's previous batch (2027-01-07T00:00:00Z)
+    rejected 0004.hub: its base time, 2027-01-06T23:50:00Z, is before hub 1's previous batch (2027-01-07T00:00:00Z); see 0001.hub
+
+A reason that depends on an earlier batch names its file: the hub's previous batch, or the one that
+first put a sample in its series.
 
 It exits with 0 if every batch was accepted, 1 if any was rejected, 2 for a wrong argument or a
 folder that can't be read, and 3 if output was lost. If the reader of the series goes away, as with

@@ -1,10 +1,10 @@
 // Goes through a folder, and either merges or rejects each of its files.
 import io
-import system { FsError }
+import system { FsError, unquoted_line }
 import ./batch { Batch, decodes_to, has_fault, is_undecodable, is_unreadable }
 import ./decoder { Decoder, Undecodable }
 import ./layout { Fault }
-import ./merge { Conflict, Merged }
+import ./merge { Accepted, Conflict, Merged }
 
 pub type Reason =
   | unreadable(FsError)
@@ -13,12 +13,12 @@ pub type Reason =
   | conflict(Conflict)
 
 Reason is Shown {
-  fn text(self) -> Text {
+  fn text(self) -> LogLine {
     match self {
-      :unreadable(error) => "it can't be read: {error}"
-      :undecodable(problem) => "{problem}"
-      :impossible(fault) => "{fault}"
-      :conflict(conflict) => "{conflict}"
+      :unreadable(error) => unquoted_line("it can't be read: {error}")
+      :undecodable(problem) => unquoted_line("{problem}")
+      :impossible(fault) => unquoted_line("{fault}")
+      :conflict(conflict) => conflict.text()
     }
   }
 }
@@ -38,8 +38,10 @@ pub type Outcome {
   claim identical(@merged.accepted, accepted_in(@verdicts))
   claim @rejections == rejected_in(@verdicts)
 
-spec fn accepted_in(verdicts: [Verdict]) -> [Batch] {
-  verdicts.flat_map(verdict => if verdict.fate is :accepted(batch) { [batch] } else { [] })
+spec fn accepted_in(verdicts: [Verdict]) -> [Accepted] {
+  verdicts.flat_map(verdict => {
+    if verdict.fate is :accepted(batch) { [Accepted { name: verdict.name, batch }] } else { [] }
+  })
 }
 
 spec fn rejected_in(verdicts: [Verdict]) -> [Rejection] {
@@ -49,7 +51,7 @@ spec fn rejected_in(verdicts: [Verdict]) -> [Rejection] {
 }
 
 // Whether the verdict follows from the file of that name, and the batches accepted before it.
-spec fn is_right(verdict: Verdict, earlier: [Batch]) -> Bool {
+spec fn is_right(verdict: Verdict, earlier: [Accepted]) -> Bool {
   if verdict.fate is :rejected(:unreadable(reason)) {
     has_failed_to_read(verdict.name, reason)
   } else {
@@ -77,7 +79,7 @@ spec fn has_failed_to_read(name: Str, reason: FsError) -> Bool {
     }
 }
 
-spec fn is_fate_of(fate: Fate, file: [u8], earlier: [Batch]) -> Bool {
+spec fn is_fate_of(fate: Fate, file: [u8], earlier: [Accepted]) -> Bool {
   match fate {
     :accepted(batch) => decodes_to(file, batch)
     :rejected(:conflict(conflict)) => any batch: Batch {
@@ -165,7 +167,7 @@ fn Outcome.add_file(edit self, folder: io.Folder, name: Str) {
     })
   }
 
-  @merged.add(batch) catch conflict { return @reject(name, :conflict(conflict)) }
+  @merged.add(name, batch) catch conflict { return @reject(name, :conflict(conflict)) }
   @verdicts = proof_only(@verdicts + [Verdict { name, fate: :accepted(batch) }])
 }
 

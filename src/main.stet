@@ -4,7 +4,6 @@
 // batches on standard error.
 import cli
 import io
-import system
 import unix { Stderr }
 import ./csv_output
 import ./folder { Rejection, merge_folder }
@@ -80,5 +79,5 @@ fn list_rejections(rejections: [Rejection]) -> Bool {
 }
 
 fn rejection_line(rejection: Rejection) -> LogLine {
-  "rejected {rejection.name}: {system.unquoted_line(rejection.reason.text())}"
+  "rejected {rejection.name}: {rejection.reason}"
 }

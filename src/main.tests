@@ -57,8 +57,8 @@ test "each rejected batch is listed with its reason, and gives no samples" with 
     rejected b: sensor 9's range runs past the payload (it needs 6 bytes of 4)
     rejected c: the ranges of sensors 8 and 9 overlap
     rejected d: sensor 9 has a count of zero
-    rejected e: its base time, 1970-01-01T00:00:59Z, is before hub 1's previous batch (1970-01-01T00:01:00Z)
-    rejected f: sensor 7 already has a sample at 1970-01-01T00:01:00Z
+    rejected e: its base time, 1970-01-01T00:00:59Z, is before hub 1's previous batch (1970-01-01T00:01:00Z); see a
+    rejected f: sensor 7 already has a sample at 1970-01-01T00:01:00Z; see a
     rejected g: it lists no sensors
     rejected h: sensor 8 is listed twice
     rejected i: sensor 8 has several samples but an interval of zero
@@ -157,6 +157,61 @@ test "trailing bytes are the reason after a batch's own faults, and before a con
     """
   with_batches(files, () => {
     expect run_command("in") == CommandResult { exit_code: 1, stdout, stderr }
+  })
+}
+
+// Each batch begins with the last sample of the one before.
+fn overlapping_batches() -> List<(Text, List<u8>)> {
+  [
+    ("1.hub", encode_runs(1, 1_799_292_420, [(7, [21.0, 21.5])])),
+    ("2.hub", encode_runs(1, 1_799_292_480, [(7, [21.5, 24.0]), (8, [40.0])])),
+    ("3.hub", encode_runs(1, 1_799_292_540, [(7, [24.0, 25.0])])),
+  ]
+}
+
+test "a resent sample rejects its batch, and the reason names the earlier file" with scenarios {
+  stdout = """
+    sensor,time,value
+    7,2027-01-07T03:27:00Z,21
+    7,2027-01-07T03:28:00Z,21.5
+    7,2027-01-07T03:29:00Z,24
+    7,2027-01-07T03:30:00Z,25
+
+    """
+  stderr = "rejected 2.hub: sensor 7 already has a sample at 2027-01-07T03:28:00Z; see 1.hub\n"
+  with_batches(overlapping_batches(), () => {
+    expect run_command("in") == CommandResult { exit_code: 1, stdout, stderr }
+  })
+}
+
+test "the earlier file's name is written just as a rejected file's is" with scenarios {
+  name = each(
+    "1.hub",
+    "1 b.hub",
+    "1\nrejected 2: \"\\x0a",
+    "1é\u{202e}",
+    "1".repeat(63),
+    "1".repeat(64),
+    "1" + "\n".repeat(254),
+    system.decode_file_name([0x31, 0xff]),
+    system.decode_file_name([0x31] + List.filled(254, u8(0xff))),
+  )
+
+  files: List<(Text, List<u8>)> = [
+    ("2", encode_runs(1, 0, [(8, [1.0])])),
+    ("3", encode_runs(2, 1, [(7, [1.0])])),
+  ]
+  with_batches(files, () => {
+    write_file("in/{name}", "")
+    written =
+      run_command("in").stderr.trim_prefix("rejected ").trim_suffix(": its header is cut short\n")
+
+    write_file("in/{name}", encode_runs(1, 1, [(7, [1.0])]))
+    expect run_command("in").stderr.lines() == [
+      "rejected 2: its base time, 1970-01-01T00:00:00Z, is before hub 1's previous batch "
+        + "(1970-01-01T00:00:01Z); see {written}",
+      "rejected 3: sensor 7 already has a sample at 1970-01-01T00:00:01Z; see {written}",
+    ]
   })
 }
 
@@ -284,12 +339,12 @@ type Few = u8 where it <= 2
 type Several = u8 where it <= 9
 data Listing { sensor: Few, offset: Several, count: Few, interval: Few }
 data Upload { hub: Few, base: Several, first: Listing, second: Listing?, extra_bytes: Several? }
-data Row { sensor: u32, time: Int, bits: u16 }
+data Row { sensor: u32, time: Int, bits: u16, file: Text }
 
 fn Upload.payload_size(self) -> Int { 12 + Int(@extra_bytes else 0) }
 
 // Returns none if the header is impossible, whatever came before it.
-fn model_rows(base: Int, entries: [Entry], payload: [u8]) -> List<Row>? {
+fn model_rows(file: Str, base: Int, entries: [Entry], payload: [u8]) -> List<Row>? {
   var rows = List<Row>(), used = Set<Int>()
   for listed in entries {
     if listed.count == 0 { return none }
@@ -298,7 +353,7 @@ fn model_rows(base: Int, entries: [Entry], payload: [u8]) -> List<Row>? {
       if at + 1 >= payload.size or used.has(at) or used.has(at + 1) { return none }
       used.extend([at, at + 1])
       bits = u16(payload[at]) * 256 + payload[at + 1]
-      rows.push(Row { sensor: listed.sensor, time: base + i * listed.interval, bits })
+      rows.push(Row { sensor: listed.sensor, time: base + i * listed.interval, bits, file })
     }
   }
 
@@ -351,19 +406,26 @@ fn header_reasons(entries: [Entry], payload_size: Int) -> List<Text> {
   reasons
 }
 
-fn conflict_reasons(upload: Upload, added: [Row], accepted: [Upload], rows: [Row]) -> List<Text> {
+fn conflict_reasons(
+  upload: Upload,
+  added: [Row],
+  accepted: [(Text, Upload)],
+  rows: [Row],
+) -> List<Text> {
   var reasons = List<Text>()
-  if accepted.last_where(earlier => earlier.hub == upload.hub) is some(previous)
+  if accepted.last_where(((_, earlier)) => earlier.hub == upload.hub) is some((name, previous))
       and upload.base < previous.base {
     reasons.push(
       "its base time, {model_time(upload.base)}, is before hub {upload.hub}'s previous batch "
-        + "({model_time(previous.base)})"
+        + "({model_time(previous.base)}); see {name}"
     )
   }
 
   for row in added {
-    if rows.any(earlier => earlier.sensor == row.sensor and earlier.time == row.time) {
-      reasons.push("sensor {row.sensor} already has a sample at {model_time(row.time)}")
+    if rows.first_where(it => it.sensor == row.sensor and it.time == row.time) is some(earlier) {
+      reasons.push(
+        "sensor {row.sensor} already has a sample at {model_time(row.time)}; see {earlier.file}"
+      )
     }
   }
 
@@ -372,7 +434,7 @@ fn conflict_reasons(upload: Upload, added: [Row], accepted: [Upload], rows: [Row
 
 test "the command agrees with a plain model" (uploads: List<Upload>) with scenarios {
   var files = List<(Text, List<u8>)>(), rejected = List<(Text, List<Text>)>()
-  var accepted = List<Upload>(), rows = List<Row>()
+  var accepted = List<(Text, Upload)>(), rows = List<Row>()
   for number, upload in uploads {
     name = number.zero_pad(6)
     listings = [some(upload.first), upload.second].filter_map(listing => listing)
@@ -381,14 +443,15 @@ test "the command agrees with a plain model" (uploads: List<Upload>) with scenar
       List.filled_by(upload.payload_size(), i => u8.wrap(number * upload.payload_size() + i))
     files.push((name, encode(upload.hub, upload.base, entries, payload)))
 
-    is_backward = accepted.any(earlier => earlier.hub == upload.hub and upload.base < earlier.base)
-    offered = model_rows(upload.base, entries, payload)
+    is_backward =
+      accepted.any(((_, earlier)) => earlier.hub == upload.hub and upload.base < earlier.base)
+    offered = model_rows(name, upload.base, entries, payload)
     trailing = model_trailing(entries, payload.size)
     if offered is some(own) and not has_clash(own) and trailing >= 12 {
       rejected.push((name, ["its payload has {trailing} bytes after its last range"]))
     } else if offered is some(added) and not is_backward and not has_clash(rows + added) {
       rows += added
-      accepted.push(upload)
+      accepted.push((name, upload))
     } else {
       conflicts = conflict_reasons(upload, offered else [], accepted, rows)
       rejected.push((name, header_reasons(entries, payload.size) + conflicts))

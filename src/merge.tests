@@ -12,32 +12,32 @@ fn Merged.readings(self, sensor: u32) -> List<(Int, F32)> {
 
 test "two hubs feed one sensor's series, and each has its own previous batch" {
   var merged = Merged.new()
-  merged.add(batch_of(1, 130, [(7, [3.0]), (8, [9.0])]))
-  merged.add(batch_of(2, 100, [(7, [1.0, 2.0])]))
+  merged.add("a", batch_of(1, 130, [(7, [3.0]), (8, [9.0])]))
+  merged.add("b", batch_of(2, 100, [(7, [1.0, 2.0])]))
   expect merged.readings(7) == [(100, 1.0), (130, 3.0), (160, 2.0)]
   expect merged.readings(8) == [(130, 9.0)]
 }
 
 test "a base time may equal the previous one, but not be before it" {
   var merged = Merged.new()
-  merged.add(batch_of(1, 100, [(7, [1.0])]))
-  merged.add(batch_of(1, 100, [(8, [2.0])]))
-  expect merged.add(batch_of(1, 99, [(9, [3.0])])) fails :backward(1, 99, 100)
+  merged.add("a", batch_of(1, 100, [(7, [1.0])]))
+  merged.add("b", batch_of(1, 100, [(8, [2.0])]))
+  expect merged.add("c", batch_of(1, 99, [(9, [3.0])])) fails :backward(1, 99, 100, "b")
   expect merged.series.keys() == [7, 8]
 }
 
 test "a clash on one sensor keeps the whole batch out" {
   var merged = Merged.new()
-  merged.add(batch_of(1, 100, [(7, [1.0, 2.0])]))
-  expect merged.add(batch_of(1, 160, [(8, [3.0]), (7, [2.0, 4.0])])) fails :clash(7, 160)
+  merged.add("a", batch_of(1, 100, [(7, [1.0, 2.0])]))
+  expect merged.add("b", batch_of(1, 160, [(8, [3.0]), (7, [2.0, 4.0])])) fails :clash(7, 160, "a")
   expect merged.readings(7) == [(100, 1.0), (160, 2.0)] and merged.readings(8) == []
 }
 
 test "a refused batch doesn't become the hub's previous one" {
   var merged = Merged.new()
-  merged.add(batch_of(1, 100, [(7, [1.0, 2.0])]))
-  expect merged.add(batch_of(1, 50, [(8, [1.0])])) fails :backward(1, 50, 100)
-  expect merged.add(batch_of(1, 60, [(8, [1.0])])) fails :backward(1, 60, 100)
-  expect merged.add(batch_of(1, 160, [(7, [1.0])])) fails :clash(7, 160)
-  merged.add(batch_of(1, 130, [(8, [1.0])]))
+  merged.add("a", batch_of(1, 100, [(7, [1.0, 2.0])]))
+  expect merged.add("b", batch_of(1, 50, [(8, [1.0])])) fails :backward(1, 50, 100, "a")
+  expect merged.add("c", batch_of(1, 60, [(8, [1.0])])) fails :backward(1, 60, 100, "a")
+  expect merged.add("d", batch_of(1, 160, [(7, [1.0])])) fails :clash(7, 160, "a")
+  merged.add("e", batch_of(1, 130, [(8, [1.0])]))
 }
