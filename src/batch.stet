@@ -20,6 +20,8 @@ pub type Run { pub readonly sensor: u32, pub readonly samples: List<Sample> }
 pub type Batch { pub readonly hub: u32, pub readonly base: u32, pub readonly runs: List<Run> }
   claim @runs.all_distinct(run => run.sensor)
 
+pub fn Batch.sample_count(self) -> Int { @runs.sum(run => run.samples.size) }
+
 // A file may be larger than memory, so this reads only its header and then its sensors' ranges.
 pub fn Batch.read(file: io.File) -> Batch {
   // The Go decoder is asked once, about this file, and its refusal is passed on as it is.
@@ -179,3 +181,13 @@ fn decode_run(entry: Entry, base: u32, range: [u8]) -> Run {
 
   Run { sensor: entry.sensor, samples }
 }
+
+const negative_zero_bits: u16 = 0x8000
+
+// A float's own text drops the sign of a zero.
+pub fn format_value(value: F16) -> Text {
+  if value.bits() == negative_zero_bits { "-0" } else { "{value}" }
+}
+
+expect format_value(F16.from_bits(0x8000)) == "-0"
+expect format_value(F16.from_bits(0)) == "0"

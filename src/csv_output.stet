@@ -1,7 +1,6 @@
 // Writes the series as CSV, by sensor and then by time.
-import half { F16 }
 import io
-import ./batch { Sample, Time, format_time }
+import ./batch { Sample, Time, format_time, format_value }
 import ./merge { Merged }
 
 const block_size = 64 * 1024
@@ -82,13 +81,3 @@ fn write(block: Str) { io.with_stdout(add => add(block)) }
 fn line(row: Row) -> Text {
   "{row.sensor},{format_time(row.sample.time)},{format_value(row.sample.value)}\n"
 }
-
-const negative_zero_bits: u16 = 0x8000
-
-// A float's own text drops the sign of a zero.
-fn format_value(value: F16) -> Text {
-  if value.bits() == negative_zero_bits { "-0" } else { "{value}" }
-}
-
-expect format_value(F16.from_bits(0x8000)) == "-0"
-expect format_value(F16.from_bits(0)) == "0"

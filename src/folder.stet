@@ -1,10 +1,10 @@
-// Goes through a folder, and either merges or rejects each of its files.
+// Goes through a folder, and merges each of its files or says why not.
 import io
 import system { FsError, unquoted_line }
 import ./batch { Batch, decodes_to, has_fault, is_undecodable, is_unreadable }
 import ./decoder { Decoder, Undecodable }
 import ./layout { Fault }
-import ./merge { Accepted, Conflict, Merged }
+import ./merge { Accepted, Conflict, Merged, repeats }
 
 pub type Reason =
   | unreadable(FsError)
@@ -23,20 +23,21 @@ Reason is Shown {
   }
 }
 
-pub data Rejection { name: Text, reason: Reason }
+// A file that wasn't accepted.
+pub type Notice = repeated(name: Text, resent: Int) | rejected(name: Text, reason: Reason)
 
 // What became of one file. Only proofs keep these.
 data Verdict { name: Text, fate: Fate }
-type Fate = accepted(Batch) | rejected(Reason)
+type Fate = accepted(Batch) | repeated(Batch) | rejected(Reason)
 
 pub type Outcome {
   pub readonly merged: Merged,
-  pub readonly rejections: List<Rejection>,
+  pub readonly notices: List<Notice>,
   verdicts: ProofOnly<List<Verdict>>,
 }
   // Each file is merged or listed, and never both.
   claim identical(@merged.accepted, accepted_in(@verdicts))
-  claim @rejections == rejected_in(@verdicts)
+  claim @notices == listed_in(@verdicts)
 
 spec fn accepted_in(verdicts: [Verdict]) -> [Accepted] {
   verdicts.flat_map(verdict => {
@@ -44,20 +45,24 @@ spec fn accepted_in(verdicts: [Verdict]) -> [Accepted] {
   })
 }
 
-spec fn rejected_in(verdicts: [Verdict]) -> [Rejection] {
-  verdicts.flat_map(verdict => {
-    if verdict.fate is :rejected(reason) { [Rejection { name: verdict.name, reason }] } else { [] }
+spec fn listed_in(verdicts: [Verdict]) -> [Notice] {
+  verdicts.flat_map(verdict => match verdict.fate {
+    :accepted(_) => []
+    :repeated(batch) => [Notice.repeated(verdict.name, batch.sample_count())]
+    :rejected(reason) => [Notice.rejected(verdict.name, reason)]
   })
 }
 
 // Whether the verdict follows from the file of that name, and the batches accepted before it.
-spec fn is_right(verdict: Verdict, earlier: [Accepted]) -> Bool {
+spec fn is_right(verdict: Verdict, earlier: [Accepted], allows_resends: Bool) -> Bool {
   if verdict.fate is :rejected(:unreadable(reason)) {
     has_failed_to_read(verdict.name, reason)
   } else {
     any io.Folder.open(_, name) returned file {
       name == verdict.name and is_read_from(file.name, verdict.fate) and every contents: List<u8> {
-        if io.holds(file.name, contents) { is_fate_of(verdict.fate, contents, earlier) }
+        if io.holds(file.name, contents) {
+          is_fate_of(verdict.fate, contents, earlier, allows_resends)
+        }
       }
     }
   }
@@ -65,7 +70,7 @@ spec fn is_right(verdict: Verdict, earlier: [Accepted]) -> Bool {
 
 // Batch.read's claims say that its batch is from one version of a file, even one that changes.
 spec fn is_read_from(name: Str, fate: Fate) -> Bool {
-  if fate is :accepted(batch) {
+  if fate is :accepted(batch) | :repeated(batch) {
     any Batch.read(file) returned found { file.name == name and identical(found, batch) }
   } else {
     true
@@ -79,11 +84,12 @@ spec fn has_failed_to_read(name: Str, reason: FsError) -> Bool {
     }
 }
 
-spec fn is_fate_of(fate: Fate, file: [u8], earlier: [Accepted]) -> Bool {
+spec fn is_fate_of(fate: Fate, file: [u8], earlier: [Accepted], allows_resends: Bool) -> Bool {
   match fate {
-    :accepted(batch) => decodes_to(file, batch)
+    :accepted(batch) => decodes_to(file, batch) and not (allows_resends and repeats(batch, earlier))
+    :repeated(batch) => decodes_to(file, batch) and allows_resends and repeats(batch, earlier)
     :rejected(:conflict(conflict)) => any batch: Batch {
-      decodes_to(file, batch) and conflict.is_true_of(batch, earlier)
+      decodes_to(file, batch) and conflict.is_true_of(batch, earlier, allows_resends)
     }
     :rejected(:undecodable(problem)) => is_undecodable(file, problem)
     :rejected(:impossible(fault)) => has_fault(file, fault)
@@ -95,7 +101,7 @@ spec fn is_opened(folder: io.Folder) -> Bool {
   any io.Folder.open_to_read(_) returned opened { opened.name == folder.name }
 }
 
-pub fn merge_folder(path: Path) -> Outcome {
+pub fn merge_folder(path: Path, allows_resends: Bool) -> Outcome {
   // Each entry of the folder gets one verdict, and it's the right one.
   claim if succeeds {
     any io.Folder.list_names(_, below) returned names {
@@ -104,7 +110,9 @@ pub fn merge_folder(path: Path) -> Outcome {
   }
 
   claim if succeeds {
-    every at, verdict in result.verdicts { is_right(verdict, accepted_in(result.verdicts[..at])) }
+    every at, verdict in result.verdicts {
+      is_right(verdict, accepted_in(result.verdicts[..at]), allows_resends)
+    }
   }
 
   // The files are taken in order of name, byte by byte.
@@ -135,7 +143,11 @@ pub fn merge_folder(path: Path) -> Outcome {
   ]
 
   folder = io.Folder.open_to_read(path)
-  var outcome = Outcome { merged: Merged.new(), rejections: [], verdicts: proof_only([]) }
+  var outcome = Outcome {
+    merged: Merged.new(allows_resends),
+    notices: [],
+    verdicts: proof_only([]),
+  }
 
   // This order decides which batch is a hub's previous one. The listing's own order differs from it
   // where a name isn't UTF-8.
@@ -143,7 +155,7 @@ pub fn merge_folder(path: Path) -> Outcome {
   for done, name in names {
     invariant outcome.verdicts.map(verdict => verdict.name) == names[..done]
     invariant every at, verdict in outcome.verdicts {
-      is_right(verdict, accepted_in(outcome.verdicts[..at]))
+      is_right(verdict, accepted_in(outcome.verdicts[..at]), allows_resends)
     }
 
     outcome.add_file(folder, name)
@@ -156,7 +168,7 @@ fn Outcome.add_file(edit self, folder: io.Folder, name: Str) {
   claim @verdicts.last() is some(verdict)
     and identical(@verdicts, old @verdicts + [verdict])
     and verdict.name == name
-    and is_right(verdict, old @merged.accepted)
+    and is_right(verdict, old @merged.accepted, @merged.allows_resends)
   claim Decoder.decode.calls.size <= 1
 
   batch = Batch.read(folder.open(name)) catch failure {
@@ -167,11 +179,17 @@ fn Outcome.add_file(edit self, folder: io.Folder, name: Str) {
     })
   }
 
-  @merged.add(name, batch) catch conflict { return @reject(name, :conflict(conflict)) }
-  @verdicts = proof_only(@verdicts + [Verdict { name, fate: :accepted(batch) }])
+  added = @merged.add(name, batch) catch conflict { return @reject(name, :conflict(conflict)) }
+  match added {
+    :accepted => @verdicts = proof_only(@verdicts + [Verdict { name, fate: :accepted(batch) }])
+    :repeated => {
+      @verdicts = proof_only(@verdicts + [Verdict { name, fate: :repeated(batch) }])
+      @notices.push(:repeated(name, batch.sample_count()))
+    }
+  }
 }
 
 fn Outcome.reject(edit self, name: Str, reason: Reason) {
   @verdicts = proof_only(@verdicts + [Verdict { name, fate: :rejected(reason) }])
-  @rejections.push(Rejection { name, reason })
+  @notices.push(:rejected(name, reason))
 }

@@ -22,15 +22,17 @@ test "no more of a large file is read than a header, and the ranges that it list
   )
 
   Fs.files["in/large"] = start + List.filled(2_000_000, u8(0))
-  expect merge_folder("in").rejections.size == rejected
+  expect merge_folder("in", allows_resends: false).notices.size == rejected
   expect 0 < bytes_read() <= decoder.max_header_size + 2 * samples
 }
 
-fn rejections_when_call_fails(file: [u8], call: Int) -> List<Rejection> {
+fn rejections_when_call_fails(file: [u8], call: Int) -> List<Notice> {
   var disk = FakeDisk.new()
   disk.files["in/a"] = copy file
   disk.failing_calls = [call]
-  with Fs, Disk, FileInfo, FileControl = take disk { merge_folder("in").rejections }
+  with Fs, Disk, FileInfo, FileControl = take disk {
+    merge_folder("in", allows_resends: false).notices
+  }
 }
 
 test "a batch that can't be read keeps that reason, whatever follows its last range" {

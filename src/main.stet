@@ -1,16 +1,19 @@
-// hubmerge FOLDER
+// hubmerge [--resends] FOLDER
 //
 // Prints the samples of a folder's batches as one series for each sensor, and lists the rejected
-// batches on standard error.
+// and repeated batches on standard error.
 import cli
 import io
 import unix { Stderr }
 import ./csv_output
-import ./folder { Rejection, merge_folder }
+import ./folder { Notice, merge_folder }
 import ./merge { Merged }
 
 // Merges a folder of hub batches into one time series for each sensor.
-data Options { folder: cli.File }
+data Options {
+  folder: cli.File,
+  resends: Bool,  // count a resent sample once, and keep the rest of its batch
+}
 
 Options is cli.Cli { folder as "FOLDER" }
 
@@ -18,8 +21,10 @@ fn main() -> u8 {
   // The folder that the command line names is merged, once.
   claim merge_folder called or cli.read<Options> failed _
   claim merge_folder.calls.size <= 1
-  claim before merge_folder(path) {
-    any cli.read<Options>(_) returned options { path == options.folder.path() }
+  claim before merge_folder(path, allows_resends) {
+    any cli.read<Options>(_) returned options {
+      path == options.folder.path() and allows_resends == options.resends
+    }
   }
 
   // A folder that can't be read, and lost output, each have their own exit code.
@@ -27,29 +32,32 @@ fn main() -> u8 {
   claim if csv_output.print failed _ { result == 3 }
 
   // Otherwise the series are printed, and nothing else. Exit codes 0 and 1 also mean that standard
-  // error took the line of every rejection, and nothing else.
+  // error took the line of every notice, and nothing else.
   claim cli.read<Options> failed _
     or merge_folder failed _
     or csv_output.print failed _
-    or any merge_folder(_) returned outcome {
+    or any merge_folder(_, _) returned outcome {
       has_printed(outcome.merged)
         and if Stderr.write returned :failed(_) {
           result == 3
         } else {
-          result == (if outcome.rejections.is_empty() { 0 } else { 1 })
-            and has_listed(outcome.rejections)
+          result == (if outcome.notices.any(it => it is :rejected(_, _)) { 1 } else { 0 })
+            and has_listed(outcome.notices)
         }
     }
 
   options = cli.read<Options>("hubmerge") catch e { return cli.report(e) }
-  outcome = merge_folder(options.folder.path()) catch e { return io.report(2, "hubmerge: {e}") }
-  is_listed = list_rejections(outcome.rejections)
+  outcome = merge_folder(options.folder.path(), options.resends) catch e {
+    return io.report(2, "hubmerge: {e}")
+  }
+
+  is_listed = list(outcome.notices)
   _ = csv_output.print(outcome.merged) catch e {
     return io.report(3, "hubmerge: the output is incomplete: {e}")
   }
 
   if not is_listed { return 3 }
-  if outcome.rejections.is_empty() { 0 } else { 1 }
+  if outcome.notices.any(it => it is :rejected(_, _)) { 1 } else { 0 }
 }
 
 spec fn has_printed(merged: Merged) -> Bool {
@@ -58,26 +66,29 @@ spec fn has_printed(merged: Merged) -> Bool {
   }
 }
 
-spec fn has_listed(rejections: [Rejection]) -> Bool {
+spec fn has_listed(notices: [Notice]) -> Bool {
   Log.line never called
-    and Stderr.write.calls.size == rejections.size
-    and every at, rejection in rejections {
-      Stderr.write.calls[at].args.bytes == rejection_line(rejection).bytes + ['\n']
+    and Stderr.write.calls.size == notices.size
+    and every at, notice in notices {
+      Stderr.write.calls[at].args.bytes == notice_line(notice).bytes + ['\n']
     }
 }
 
 // Returns false if a line was lost, which Log.line wouldn't tell.
-fn list_rejections(rejections: [Rejection]) -> Bool {
+fn list(notices: [Notice]) -> Bool {
   claim result == not Stderr.write returned :failed(_)
-  claim if result { has_listed(rejections) }
+  claim if result { has_listed(notices) }
 
-  for rejection in rejections {
-    if Stderr.write(concat([rejection_line(rejection), "\n"])) is :failed(_) { return false }
+  for notice in notices {
+    if Stderr.write(concat([notice_line(notice), "\n"])) is :failed(_) { return false }
   }
 
   true
 }
 
-fn rejection_line(rejection: Rejection) -> LogLine {
-  "rejected {rejection.name}: {rejection.reason}"
+fn notice_line(notice: Notice) -> LogLine {
+  match notice {
+    :repeated(name, resent) => "repeated {name}: {resent} resent"
+    :rejected(name, reason) => "rejected {name}: {reason}"
+  }
 }

@@ -184,6 +184,96 @@ test "a resent sample rejects its batch, and the reason names the earlier file" 
   })
 }
 
+// The times are minutes past three, on the day of the other examples.
+fn output_of(rows: [(Int, Int, Text)]) -> Text {
+  heading
+    + rows
+      .map(((sensor, minute, value)) => "{sensor},2027-01-07T03:{minute}:00Z,{value}\n")
+      .join("")
+}
+
+fn expect_with_resends(files: [(Text, List<u8>)], exit_code: u8, stdout: Str, lines: [Text]) {
+  stderr = lines.map(line => line + "\n").join("")
+  with_batches(files, () => {
+    expect run_command("--resends in") == CommandResult { exit_code, stdout, stderr }
+  })
+}
+
+test "with --resends, batches that overlap are all merged" with scenarios {
+  stdout = output_of([(7, 27, "21"), (7, 28, "21.5"), (7, 29, "24"), (7, 30, "25"), (8, 28, "40")])
+  expect_with_resends(overlapping_batches(), 0, stdout, [])
+}
+
+test "with --resends, a full upload adds to a short one, and a retry is repeated" with scenarios {
+  files: List<(Text, List<u8>)> = [
+    ("1.hub", encode_runs(1, 1_799_292_420, [(7, [21.0]), (8, [40.0])])),
+    ("2.hub", sound_batch()),
+    ("3.hub", sound_batch()),
+  ]
+  expect_with_resends(files, 0, sound_output, ["repeated 3.hub: 4 resent"])
+}
+
+test "a batch is repeated whatever its base time" with scenarios {
+  files: List<(Text, List<u8>)> = [
+    ("1.hub", sound_batch()),
+    ("2.hub", encode_runs(1, 1_799_292_540, [(7, [24.0])])),
+    ("3.hub", sound_batch()),
+  ]
+  stdout = output_of([(7, 27, "21"), (7, 28, "21.5"), (7, 29, "24"), (8, 27, "40"), (8, 28, "42")])
+  expect_with_resends(files, 0, stdout, ["repeated 3.hub: 4 resent"])
+}
+
+test "a sample that differs rejects its batch, and names the file that first sent it"
+    with scenarios {
+  files: List<(Text, List<u8>)> = [
+    ("1.hub", encode_runs(1, 1_799_292_420, [(7, [21.0, 21.5])])),
+    ("2.hub", encode_runs(2, 1_799_292_480, [(7, [21.5, 24.0])])),
+    ("3.hub", encode_runs(1, 1_799_292_480, [(8, [40.0]), (7, [25.0, 20.0])])),
+  ]
+  expect_with_resends(files, 1, output_of([(7, 27, "21"), (7, 28, "21.5"), (7, 29, "24")]), [
+    "rejected 3.hub: sensor 7 has 25 at 2027-01-07T03:28:00Z, but its series has 21.5; see 1.hub",
+  ])
+}
+
+test "a backward batch is rejected whole, even if some samples are new" with scenarios {
+  files: List<(Text, List<u8>)> = [
+    ("1.hub", encode_runs(1, 1_799_292_420, [(7, [21.0])])),
+    ("2 b.hub", encode_runs(1, 1_799_292_540, [(7, [24.0])])),
+    ("3.hub", encode_runs(1, 1_799_292_420, [(7, [21.0])])),
+    ("4.hub", encode_runs(1, 1_799_292_420, [(7, [21.0, 21.5])])),
+  ]
+  expect_with_resends(files, 1, output_of([(7, 27, "21"), (7, 29, "24")]), [
+    "repeated 3.hub: 1 resent",
+    "rejected 4.hub: its base time, 2027-01-07T03:27:00Z, is before hub 1's previous batch "
+      + "(2027-01-07T03:29:00Z); see \"2 b.hub\"",
+  ])
+}
+
+test "a repeated batch doesn't become its hub's previous one" with scenarios {
+  files: List<(Text, List<u8>)> = [
+    ("1.hub", encode_runs(1, 1_799_292_420, [(7, [21.0, 21.5, 24.0])])),
+    ("2.hub", encode_runs(1, 1_799_292_540, [(7, [24.0])])),
+    ("3.hub", encode_runs(1, 1_799_292_480, [(8, [40.0])])),
+  ]
+  stdout = output_of([(7, 27, "21"), (7, 28, "21.5"), (7, 29, "24"), (8, 28, "40")])
+  expect_with_resends(files, 0, stdout, ["repeated 2.hub: 1 resent"])
+}
+
+test "a NaN is resent only with the same bits, and a batch's own fault comes first" with scenarios {
+  nan = encode(1, 1_799_292_420, [entry(7, 0, 1)], [0x7e, 0])
+  files: List<(Text, List<u8>)> = [
+    ("1.hub", nan),
+    ("2.hub", nan),
+    ("3.hub", encode(1, 1_799_292_420, [entry(7, 0, 1)], [0x7e, 1])),
+    ("4.hub", nan + List.filled(12, u8(0))),
+  ]
+  expect_with_resends(files, 1, output_of([(7, 27, "NaN")]), [
+    "repeated 2.hub: 1 resent",
+    "rejected 3.hub: sensor 7 has NaN at 2027-01-07T03:27:00Z, but its series has NaN; see 1.hub",
+    "rejected 4.hub: its payload has 12 bytes after its last range",
+  ])
+}
+
 test "the earlier file's name is written just as a rejected file's is" with scenarios {
   name = each(
     "1.hub",

@@ -1,13 +1,14 @@
 // Merges batches into one series for each sensor, and refuses those that conflict with earlier
 // ones.
 import half { F16 }
-import ./batch { Batch, Run, Time, format_time }
+import ./batch { Batch, Run, Sample, Time, format_time, format_value }
 import ./series { Held, Series, Source }
 
 pub data Accepted { name: Text, batch: Batch }
 data Previous { base: u32, source: Source }
 
 pub type Merged {
+  pub readonly allows_resends: Bool,
   pub readonly series: Map<u32, Series>,  // by sensor
   previous: Map<u32, Previous>,           // by hub
   names: List<Text>,                      // by source
@@ -32,15 +33,18 @@ pub type Merged {
     }
   }
 
-  // Among the accepted batches, no hub goes back in time, and no two samples share a row.
+  // Among the accepted batches, no hub goes back in time, and only a resend shares a sample's row.
   claim every i in 0..@accepted.size {
-    every j in 0..i { can_follow(@accepted[i].batch, @accepted[j].batch) }
+    every j in 0..i {
+      can_follow(@accepted[i].batch, @accepted[j].batch, @allows_resends)
+    }
   }
 
-// `see` is the name of the earlier batch's file.
+// `see` is the name of the earlier batch's file, and `sent` and `kept` are two samples' bits.
 pub type Conflict =
   | backward(hub: u32, base: u32, previous: u32, see: Text)
   | clash(sensor: u32, time: Time, see: Text)
+  | differs(sensor: u32, time: Time, sent: u16, kept: u16, see: Text)
 
 // A LogLine quotes and escapes the name, unless it's a plain word.
 Conflict is Shown {
@@ -52,21 +56,51 @@ Conflict is Shown {
       }
       :clash(sensor, time, see) =>
         "sensor {sensor} already has a sample at {format_time(time)}; see {see}"
+      :differs(sensor, time, sent, kept, see) => {
+        (own, earlier) = (format_value(F16.from_bits(sent)), format_value(F16.from_bits(kept)))
+        "sensor {sensor} has {own} at {format_time(time)}, but its series has {earlier}; see {see}"
+      }
     }
   }
 }
 
-// Whether the batch really has this conflict with the batches that were accepted before it.
-pub spec fn Conflict.is_true_of(self, batch: Batch, accepted: [Accepted]) -> Bool {
-  match self {
+// Whether the batch really has this conflict with the batches that were accepted before it, and no
+// earlier rule applies.
+pub spec fn Conflict.is_true_of(
+  self,
+  batch: Batch,
+  accepted: [Accepted],
+  allows_resends: Bool,
+) -> Bool {
+  not (allows_resends and repeats(batch, accepted)) and match self {
     :backward(hub, base, previous, see) => hub == batch.hub
       and base == batch.base
       and base < previous
       and any at, it in accepted {
         is_last_from(accepted, at, hub) and it.batch.base == previous and it.name == see
       }
-    :clash(sensor, time, see) => has_sample(batch, sensor, time)
+    :clash(sensor, time, see) => not allows_resends
+      and has_sample(batch, sensor, time)
       and any at, it in accepted { is_first_with(accepted, at, sensor, time) and it.name == see }
+    :differs(sensor, time, sent, kept, see) => allows_resends
+      and sent != kept
+      and has_bits(batch, sensor, time, sent)
+      and any at, it in accepted {
+        is_first_with(accepted, at, sensor, time)
+          and has_bits(it.batch, sensor, time, kept)
+          and it.name == see
+      }
+  }
+}
+
+// Each of the batch's samples came in an accepted batch too, with the same bits.
+pub spec fn repeats(batch: Batch, accepted: [Accepted]) -> Bool {
+  every run in batch.runs {
+    every sample in run.samples {
+      any it in accepted {
+        has_bits(it.batch, run.sensor, sample.time, sample.value.bits())
+      }
+    }
   }
 }
 
@@ -82,9 +116,17 @@ spec fn is_first_with(accepted: [Accepted], at: Int, sensor: u32, time: Time) ->
     and every earlier in 0..at { not has_sample(accepted[earlier].batch, sensor, time) }
 }
 
-spec fn can_follow(later: Batch, earlier: Batch) -> Bool {
-  (later.hub != earlier.hub or later.base >= earlier.base) and every run in later.runs {
-    every sample in run.samples { not has_sample(earlier, run.sensor, sample.time) }
+spec fn can_follow(later: Batch, earlier: Batch, allows_resends: Bool) -> Bool {
+  (later.hub != earlier.hub or later.base >= earlier.base)
+    and (allows_resends or every run in later.runs {
+      every sample in run.samples { not has_sample(earlier, run.sensor, sample.time) }
+    })
+}
+
+spec fn has_bits(batch: Batch, sensor: u32, time: Time, bits: u16) -> Bool {
+  any run in batch.runs {
+    run.sensor == sensor
+      and any sample in run.samples { sample.time == time and sample.value.bits() == bits }
   }
 }
 
@@ -105,46 +147,63 @@ spec fn Merged.is_backward(self, batch: Batch) -> Bool {
 }
 
 spec fn Merged.has_room_for(self, run: Run) -> Bool {
-  every sample in run.samples { @value_at(run.sensor, sample.time) is none }
+  every sample in run.samples { @fits(run.sensor, sample) }
+}
+
+spec fn Merged.fits(self, sensor: u32, sample: Sample) -> Bool {
+  @value_at(sensor, sample.time) is none or (@allows_resends and @has(sensor, sample))
 }
 
 spec fn Merged.holds(self, run: Run) -> Bool {
-  every sample in run.samples {
-    identical(@value_at(run.sensor, sample.time), some(sample.value))
-  }
+  every sample in run.samples { @has(run.sensor, sample) }
+}
+
+spec fn Merged.has(self, sensor: u32, sample: Sample) -> Bool {
+  identical(@value_at(sensor, sample.time), some(sample.value))
+}
+
+pub spec fn Merged.holds_all(self, batch: Batch) -> Bool {
+  every run in batch.runs { @holds(run) }
 }
 
 spec fn covers(run: Run, sensor: u32, time: Time) -> Bool {
   run.sensor == sensor and any sample in run.samples { sample.time == time }
 }
 
-pub fn Merged.new() -> Merged {
+pub fn Merged.new(allows_resends: Bool) -> Merged {
   claim result.series.is_empty() and result.previous.is_empty() and result.accepted.size == 0
+  claim result.allows_resends == allows_resends
 
-  Merged { series: Map(), previous: Map(), names: [], accepted: proof_only([]) }
+  Merged { allows_resends, series: Map(), previous: Map(), names: [], accepted: proof_only([]) }
 }
 
-pub fn Merged.add(edit self, name: Str, batch: Batch) {
-  // A batch is refused only for a conflict, and then it leaves no trace.
-  claim succeeds == old (not @is_backward(batch) and every run in batch.runs { @has_room_for(run) })
-  claim if fails { identical(self, old self) }
-  claim if fails conflict { conflict.is_true_of(batch, @accepted) }
-  claim if succeeds {
+pub type Added = accepted | repeated
+
+pub fn Merged.add(edit self, name: Str, batch: Batch) -> Added {
+  claim @allows_resends == old @allows_resends
+
+  // A batch is repeated exactly when resends are allowed, and all its samples are resent.
+  claim (succeeds and result == :repeated) == (@allows_resends and repeats(batch, old @accepted))
+
+  // Any other is refused only for a conflict. Neither kind leaves a trace.
+  claim succeeds
+    == old ((@allows_resends and @holds_all(batch))
+      or (not @is_backward(batch) and every run in batch.runs { @has_room_for(run) }))
+  claim if fails or result == :repeated { identical(self, old self) }
+  claim if fails conflict { conflict.is_true_of(batch, @accepted, @allows_resends) }
+  claim if succeeds and result == :accepted {
     identical(@accepted, old @accepted + [Accepted { name, batch }])
   }
 
-  // Each accepted sample goes to its own sensor's series, and nothing else appears anywhere.
-  claim if succeeds {
-    every run in batch.runs { @holds(run) }
-  }
-
+  // Unless it's refused, each sample is in its own sensor's series. Nothing else appears anywhere.
+  claim if succeeds { @holds_all(batch) }
   claim every sensor: u32, time: Time {
     identical(@value_at(sensor, time), (old self).value_at(sensor, time))
       or any run in batch.runs { covers(run, sensor, time) }
   }
 
-  // The batch becomes the previous one for its own hub, and for no other.
-  claim if succeeds { @previous.get(batch.hub)?.base == batch.base }
+  // An accepted batch becomes the previous one for its own hub, and for no other.
+  claim if succeeds and result == :accepted { @previous.get(batch.hub)?.base == batch.base }
   claim every hub: u32 {
     hub == batch.hub or @previous.get(hub) == (old @previous).get(hub)
   }
@@ -155,12 +214,22 @@ pub fn Merged.add(edit self, name: Str, batch: Batch) {
       or identical(@value_at(sensor, time), (old self).value_at(sensor, time))
   }
 
+  if @allows_resends and batch.runs.all(run => @is_all_resent(run)) { return :repeated }
+
   @check(batch)
   source = Source.of(@names.size) else panic("a billion batches don't fit in memory")
   add_runs(edit @series, batch, source)
   @previous[batch.hub] = Previous { base: batch.base, source }
   @names.push(name)
   @accepted = proof_only(@accepted + [Accepted { name, batch }])
+  :accepted
+}
+
+fn Merged.is_all_resent(self, run: Run) -> Bool {
+  claim result == @holds(run)
+
+  series = @series.get(run.sensor) else return run.samples.is_empty()
+  run.samples.all(sample => series.get(sample.time)?.value.bits() == sample.value.bits())
 }
 
 fn Merged.check(self, batch: Batch) {
@@ -175,7 +244,14 @@ fn Merged.check_run(self, run: Run) {
   series = @series.get(run.sensor) else return
   for sample in run.samples {
     held = series.get(sample.time) else continue
-    fail Conflict.clash(run.sensor, sample.time, @names[held.source])
+    if not @allows_resends {
+      fail Conflict.clash(run.sensor, sample.time, @names[held.source])
+    }
+
+    (sent, kept) = (sample.value.bits(), held.value.bits())
+    if sent != kept {
+      fail Conflict.differs(run.sensor, sample.time, sent, kept, @names[held.source])
+    }
   }
 }
 
