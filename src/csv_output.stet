@@ -39,6 +39,7 @@ pub spec fn csv(rows: [Row]) -> [u8] {
 // Returns the rows that it printed, for its callers' claims.
 pub fn print(merged: Merged) -> ProofOnly<List<Row>> {
   claim if succeeds { io.printed() == csv(result) and are_rows_of(result, merged) }
+  claim if succeeds { result.size == merged.sample_count() }
   claim fails == (io.with_stdout failed _)
 
   spec var rows: [Row] = []

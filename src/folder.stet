@@ -33,11 +33,47 @@ type Fate = accepted(Batch) | repeated(Batch) | rejected(Reason)
 pub type Outcome {
   pub readonly merged: Merged,
   pub readonly notices: List<Notice>,
+  samples_sent: Int,  // by the accepted and repeated batches
   verdicts: ProofOnly<List<Verdict>>,
 }
   // Each file is merged or listed, and never both.
   claim identical(@merged.accepted, accepted_in(@verdicts))
   claim @notices == listed_in(@verdicts)
+  claim @samples_sent == @verdicts.sum(verdict => samples_in(verdict.fate))
+
+// The first three count files. The last two count the samples of accepted and repeated batches.
+pub data Total { accepted: Int, repeated: Int, rejected: Int, new: Int, resent: Int }
+
+pub fn Outcome.total(self) -> Total {
+  claim @has_total(result)
+
+  new = @merged.sample_count()
+  Total {
+    accepted: @merged.batch_count(),
+    repeated: @notices.count(notice => notice is :repeated(_, _)),
+    rejected: @notices.count(notice => notice is :rejected(_, _)),
+    new,
+    resent: @samples_sent - new,
+  }
+}
+
+// Each file is counted once, by its verdict. A sample that was sent, and isn't new, is resent.
+pub spec fn Outcome.has_total(self, total: Total) -> Bool {
+  total.accepted == @verdicts.count(verdict => verdict.fate is :accepted(_))
+    and total.repeated == @verdicts.count(verdict => verdict.fate is :repeated(_))
+    and total.rejected == @verdicts.count(verdict => verdict.fate is :rejected(_))
+    and total.accepted + total.repeated + total.rejected == @verdicts.size
+    and total.new == @merged.sample_count()
+    and total.new + total.resent == @verdicts.sum(verdict => samples_in(verdict.fate))
+}
+
+spec fn samples_in(fate: Fate) -> Int {
+  if fate is :accepted(batch) | :repeated(batch) {
+    batch.runs.sum(run => run.samples.size)
+  } else {
+    0
+  }
+}
 
 spec fn accepted_in(verdicts: [Verdict]) -> [Accepted] {
   verdicts.flat_map(verdict => {
@@ -146,6 +182,7 @@ pub fn merge_folder(path: Path, allows_resends: Bool) -> Outcome {
   var outcome = Outcome {
     merged: Merged.new(allows_resends),
     notices: [],
+    samples_sent: 0,
     verdicts: proof_only([]),
   }
 
@@ -180,6 +217,7 @@ fn Outcome.add_file(edit self, folder: io.Folder, name: Str) {
   }
 
   added = @merged.add(name, batch) catch conflict { return @reject(name, :conflict(conflict)) }
+  @samples_sent += batch.sample_count()
   match added {
     :accepted => @verdicts = proof_only(@verdicts + [Verdict { name, fate: :accepted(batch) }])
     :repeated => {

@@ -6,7 +6,7 @@ import cli
 import io
 import unix { Stderr }
 import ./csv_output
-import ./folder { Notice, merge_folder }
+import ./folder { Notice, Outcome, Total, merge_folder }
 import ./merge { Merged }
 
 // Merges a folder of hub batches into one time series for each sensor.
@@ -32,17 +32,17 @@ fn main() -> u8 {
   claim if csv_output.print failed _ { result == 3 }
 
   // Otherwise the series are printed, and nothing else. Exit codes 0 and 1 also mean that standard
-  // error took the line of every notice, and nothing else.
+  // error took the line of every notice, then any total, and nothing else.
   claim cli.read<Options> failed _
     or merge_folder failed _
     or csv_output.print failed _
-    or any merge_folder(_, _) returned outcome {
+    or any merge_folder(_, allows_resends) returned outcome {
       has_printed(outcome.merged)
         and if Stderr.write returned :failed(_) {
           result == 3
         } else {
           result == (if outcome.notices.any(it => it is :rejected(_, _)) { 1 } else { 0 })
-            and has_listed(outcome.notices)
+            and has_listed(outcome, allows_resends)
         }
     }
 
@@ -51,7 +51,7 @@ fn main() -> u8 {
     return io.report(2, "hubmerge: {e}")
   }
 
-  is_listed = list(outcome.notices)
+  is_listed = list(outcome, with_total: options.resends)
   _ = csv_output.print(outcome.merged) catch e {
     return io.report(3, "hubmerge: the output is incomplete: {e}")
   }
@@ -66,29 +66,43 @@ spec fn has_printed(merged: Merged) -> Bool {
   }
 }
 
-spec fn has_listed(notices: [Notice]) -> Bool {
+spec fn has_listed(outcome: Outcome, with_total: Bool) -> Bool {
   Log.line never called
-    and Stderr.write.calls.size == notices.size
-    and every at, notice in notices {
-      Stderr.write.calls[at].args.bytes == notice_line(notice).bytes + ['\n']
+    and Stderr.write.calls.size == outcome.notices.size + Int(with_total)
+    and (every at, notice in outcome.notices { has_written(at, notice_line(notice)) })
+    and if with_total {
+      any total: Total {
+        outcome.has_total(total) and has_written(outcome.notices.size, total_line(total))
+      }
     }
 }
 
-// Returns false if a line was lost, which Log.line wouldn't tell.
-fn list(notices: [Notice]) -> Bool {
-  claim result == not Stderr.write returned :failed(_)
-  claim if result { has_listed(notices) }
+spec fn has_written(at: Int, line: LogLine) -> Bool {
+  Stderr.write.calls[at].args.bytes == line.bytes + ['\n']
+}
 
-  for notice in notices {
-    if Stderr.write(concat([notice_line(notice), "\n"])) is :failed(_) { return false }
+// Returns false if a line was lost, which Log.line wouldn't tell.
+fn list(outcome: Outcome, with_total: Bool) -> Bool {
+  claim result == not Stderr.write returned :failed(_)
+  claim if result { has_listed(outcome, with_total) }
+
+  for notice in outcome.notices {
+    if not write_line(notice_line(notice)) { return false }
   }
 
-  true
+  not with_total or write_line(total_line(outcome.total()))
 }
+
+fn write_line(line: LogLine) -> Bool { Stderr.write(concat([line, "\n"])) is not :failed(_) }
 
 fn notice_line(notice: Notice) -> LogLine {
   match notice {
     :repeated(name, resent) => "repeated {name}: {resent} resent"
     :rejected(name, reason) => "rejected {name}: {reason}"
   }
+}
+
+fn total_line(total: Total) -> LogLine {
+  Total { accepted, repeated, rejected, new, resent } = total
+  "total: {accepted} accepted, {repeated} repeated, {rejected} rejected; {new} new, {resent} resent"
 }

@@ -201,7 +201,9 @@ fn expect_with_resends(files: [(Text, List<u8>)], exit_code: u8, stdout: Str, li
 
 test "with --resends, batches that overlap are all merged" with scenarios {
   stdout = output_of([(7, 27, "21"), (7, 28, "21.5"), (7, 29, "24"), (7, 30, "25"), (8, 28, "40")])
-  expect_with_resends(overlapping_batches(), 0, stdout, [])
+  expect_with_resends(overlapping_batches(), 0, stdout, [
+    "total: 3 accepted, 0 repeated, 0 rejected; 5 new, 2 resent",
+  ])
 }
 
 test "with --resends, a full upload adds to a short one, and a retry is repeated" with scenarios {
@@ -210,7 +212,10 @@ test "with --resends, a full upload adds to a short one, and a retry is repeated
     ("2.hub", sound_batch()),
     ("3.hub", sound_batch()),
   ]
-  expect_with_resends(files, 0, sound_output, ["repeated 3.hub: 4 resent"])
+  expect_with_resends(files, 0, sound_output, [
+    "repeated 3.hub: 4 resent",
+    "total: 2 accepted, 1 repeated, 0 rejected; 4 new, 6 resent",
+  ])
 }
 
 test "a batch is repeated whatever its base time" with scenarios {
@@ -220,7 +225,10 @@ test "a batch is repeated whatever its base time" with scenarios {
     ("3.hub", sound_batch()),
   ]
   stdout = output_of([(7, 27, "21"), (7, 28, "21.5"), (7, 29, "24"), (8, 27, "40"), (8, 28, "42")])
-  expect_with_resends(files, 0, stdout, ["repeated 3.hub: 4 resent"])
+  expect_with_resends(files, 0, stdout, [
+    "repeated 3.hub: 4 resent",
+    "total: 2 accepted, 1 repeated, 0 rejected; 5 new, 4 resent",
+  ])
 }
 
 test "a sample that differs rejects its batch, and names the file that first sent it"
@@ -232,6 +240,7 @@ test "a sample that differs rejects its batch, and names the file that first sen
   ]
   expect_with_resends(files, 1, output_of([(7, 27, "21"), (7, 28, "21.5"), (7, 29, "24")]), [
     "rejected 3.hub: sensor 7 has 25 at 2027-01-07T03:28:00Z, but its series has 21.5; see 1.hub",
+    "total: 2 accepted, 0 repeated, 1 rejected; 3 new, 1 resent",
   ])
 }
 
@@ -246,6 +255,7 @@ test "a backward batch is rejected whole, even if some samples are new" with sce
     "repeated 3.hub: 1 resent",
     "rejected 4.hub: its base time, 2027-01-07T03:27:00Z, is before hub 1's previous batch "
       + "(2027-01-07T03:29:00Z); see \"2 b.hub\"",
+    "total: 2 accepted, 1 repeated, 1 rejected; 2 new, 1 resent",
   ])
 }
 
@@ -256,7 +266,10 @@ test "a repeated batch doesn't become its hub's previous one" with scenarios {
     ("3.hub", encode_runs(1, 1_799_292_480, [(8, [40.0])])),
   ]
   stdout = output_of([(7, 27, "21"), (7, 28, "21.5"), (7, 29, "24"), (8, 28, "40")])
-  expect_with_resends(files, 0, stdout, ["repeated 2.hub: 1 resent"])
+  expect_with_resends(files, 0, stdout, [
+    "repeated 2.hub: 1 resent",
+    "total: 2 accepted, 1 repeated, 0 rejected; 4 new, 1 resent",
+  ])
 }
 
 test "a NaN is resent only with the same bits, and a batch's own fault comes first" with scenarios {
@@ -271,7 +284,18 @@ test "a NaN is resent only with the same bits, and a batch's own fault comes fir
     "repeated 2.hub: 1 resent",
     "rejected 3.hub: sensor 7 has NaN at 2027-01-07T03:27:00Z, but its series has NaN; see 1.hub",
     "rejected 4.hub: its payload has 12 bytes after its last range",
+    "total: 1 accepted, 1 repeated, 2 rejected; 1 new, 1 resent",
   ])
+}
+
+test "an empty folder has a total, and one that can't be read has none" with scenarios {
+  expect_with_resends([], 0, heading, [
+    "total: 0 accepted, 0 repeated, 0 rejected; 0 new, 0 resent",
+  ])
+  with_batches([], () => {
+    expect run_command("--resends x")
+      == CommandResult { exit_code: 2, stderr: "hubmerge: \"x\": no such file or folder\n" }
+  })
 }
 
 test "the earlier file's name is written just as a rejected file's is" with scenarios {

@@ -177,6 +177,14 @@ pub fn Merged.new(allows_resends: Bool) -> Merged {
   Merged { allows_resends, series: Map(), previous: Map(), names: [], accepted: proof_only([]) }
 }
 
+pub fn Merged.batch_count(self) -> Int { @names.size }
+
+pub fn Merged.sample_count(self) -> Int {
+  var count = 0
+  for _, series in @series { count += series.size() }
+  count
+}
+
 pub type Added = accepted | repeated
 
 pub fn Merged.add(edit self, name: Str, batch: Batch) -> Added {

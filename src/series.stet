@@ -39,6 +39,8 @@ pub fn Series.new() -> Series {
   Series { values: SortedMap.new() }
 }
 
+pub fn Series.size(self) -> Int { @values.size }
+
 pub fn Series.get(self, time: Time) -> Held? {
   claim identical(result, @held_at(time))
 
@@ -82,6 +84,7 @@ fn Series.add_sample(edit self, sample: Sample, source: Source) {
 }
 
 pub fn Series.samples(self) -> List<Sample> {
+  claim result.size == @size()
   claim every i in 1..result.size { result[i - 1].time < result[i].time }
   claim every sample in result { identical(@value_at(sample.time), some(sample.value)) }
   claim every time: Time {

@@ -29,6 +29,17 @@ expect_exit 0 "$PROGRAM" in > out
 diff expected out
 test ! -s err
 
+# Only exit code 3 tells of a lost total, or of a repeated batch's lost line.
+if [ -e /dev/full ]; then
+  mkdir retried
+  for name in first second; do
+    cp in/good retried/$name
+    expect_exit 0 "$PROGRAM" --resends retried > out
+    expect_exit 3 sh -c '"$PROGRAM" --resends retried 2> /dev/full' > out
+    diff expected out
+  done
+fi
+
 # A link isn't followed, and a pipe doesn't hang the command.
 ln -s good in/link
 mkfifo in/pipe
@@ -40,6 +51,11 @@ rejected link: it can't be read: it's a symbolic link, which isn't followed
 rejected pipe: it can't be read: it's a pipe, a socket or a device that can't be used here
 rejected short: sensor 7's range runs past the payload (it needs 4 bytes of 3)
 END
+
+# Every entry is in the total, even one that isn't a file.
+expect_exit 1 "$PROGRAM" in --resends > out
+diff expected out
+test "$(tail -n 1 err)" = "total: 1 accepted, 0 repeated, 3 rejected; 2 new, 0 resent"
 
 expect_exit 2 "$PROGRAM" missing
 expect_exit 2 "$PROGRAM" in/good
