@@ -491,6 +491,15 @@ fn has_clash(rows: [Row]) -> Bool {
 
 fn model_time(seconds: Int) -> Text { "1970-01-01T00:00:{seconds.zero_pad(2)}Z" }
 
+fn model_csv(rows: [Row]) -> Text {
+  var stdout = copy heading
+  for row in rows.sorted_by(row => (row.sensor, row.time)) {
+    stdout += "{row.sensor},{model_time(row.time)},{F16.from_bits(row.bits)}\n"
+  }
+
+  stdout
+}
+
 // The two functions below list every reason that's true, since the command may give any of them.
 fn header_reasons(entries: [Entry], payload_size: Int) -> List<Text> {
   var reasons = List<Text>()
@@ -572,14 +581,9 @@ test "the command agrees with a plain model" (uploads: List<Upload>) with scenar
     }
   }
 
-  var stdout = copy heading
-  for row in rows.sorted_by(row => (row.sensor, row.time)) {
-    stdout += "{row.sensor},{model_time(row.time)},{F16.from_bits(row.bits)}\n"
-  }
-
   with_batches(files.reversed(), () => {
     outcome = run_command("in")
-    expect outcome.stdout == stdout
+    expect outcome.stdout == model_csv(rows)
     lines = outcome.stderr.lines()
     expect lines.size == rejected.size
     for at, (name, reasons) in rejected {
@@ -587,5 +591,127 @@ test "the command agrees with a plain model" (uploads: List<Upload>) with scenar
     }
 
     expect outcome.exit_code == if rejected.is_empty() { 0 } else { 1 }
+  })
+}
+
+// A second model, from the words about resends. These batches have sound headers, and most samples
+// have the bits that their sensor and time call for, so that resends are common.
+data Part { sensor: Few, extra_samples: Few, is_sparse: Bool, flipped: Several }
+data Sending { hub: Few, base: Few, first: Part, second: Part, padding: Several }
+
+fn Sending.is_damaged(self) -> Bool { @padding == 9 }
+
+fn Sending.parts(self) -> List<Part> {
+  if @first.sensor == @second.sensor { [@first] } else { [@first, @second] }
+}
+
+// They're in the header's order, and then by time.
+fn Sending.rows(self, file: Str) -> List<Row> {
+  @parts().flat_map(part => List.filled_by(part.extra_samples + 1, i => {
+    time = @base + i * if part.is_sparse { 2 } else { 1 }
+    bits = u16(0x3c00 + 16 * time + part.sensor + if 9 - part.flipped == i { 0x8000 } else { 0 })
+    Row { sensor: part.sensor, time, bits, file }
+  }))
+}
+
+fn Sending.bytes(self) -> List<u8> {
+  var entries = List<Entry>(), payload = List<u8>()
+  for part in @parts() {
+    interval: u16 = if part.is_sparse { 2 } else { 1 }
+    entries.push(entry(part.sensor, u32(payload.size), part.extra_samples + 1, interval))
+    for row in @rows("") {
+      if row.sensor == part.sensor { payload.put_be16(row.bits) }
+    }
+  }
+
+  encode(@hub, @base, entries, payload + List.filled(@padding + 3, u8(0)))
+}
+
+fn files_of(sendings: [Sending]) -> List<(Text, List<u8>)> {
+  List.filled_by(sendings.size, number => (number.zero_pad(6), sendings[number].bytes()))
+}
+
+fn find_row(rows: [Row], row: Row) -> Row? {
+  rows.first_where(it => it.sensor == row.sensor and it.time == row.time)
+}
+
+fn model_refusal(sending: Sending, previous: (Text, u8)?, rows: [Row], resends: Bool) -> Text? {
+  if sending.is_damaged() { return "its payload has 12 bytes after its last range" }
+  if previous is some((name, base)) and sending.base < base {
+    return "its base time, {model_time(sending.base)}, is before hub {sending.hub}'s previous "
+      + "batch ({model_time(base)}); see {name}"
+  }
+
+  for row in sending.rows("") {
+    first = find_row(rows, row) else continue
+    time = model_time(row.time)
+    if not resends {
+      return "sensor {row.sensor} already has a sample at {time}; see {first.file}"
+    }
+
+    if first.bits != row.bits {
+      return "sensor {row.sensor} has {F16.from_bits(row.bits)} at {time}, but its series has "
+        + "{F16.from_bits(first.bits)}; see {first.file}"
+    }
+  }
+
+  none
+}
+
+fn model_result(sendings: [Sending], resends: Bool) -> CommandResult {
+  var rows = List<Row>(), previous = Map<u8, (Text, u8)>(), stderr = ""
+  var accepted = 0, repeated = 0, rejected = 0, new = 0, resent = 0
+  for number, sending in sendings {
+    name = number.zero_pad(6)
+    sent = sending.rows(name)
+    matching = sent.count(row => find_row(rows, row)?.bits == row.bits)
+    if resends and not sending.is_damaged() and matching == sent.size {
+      stderr += "repeated {name}: {matching} resent\n"
+      repeated += 1
+      resent += matching
+    } else if model_refusal(sending, previous.get(sending.hub), rows, resends) is some(reason) {
+      stderr += "rejected {name}: {reason}\n"
+      rejected += 1
+    } else {
+      added = sent.filter(row => find_row(rows, row) is none)
+      rows += added
+      previous[sending.hub] = (name, sending.base)
+      accepted += 1
+      new += added.size
+      resent += matching
+    }
+  }
+
+  if resends {
+    stderr += "total: {accepted} accepted, {repeated} repeated, {rejected} rejected; "
+      + "{new} new, {resent} resent\n"
+  }
+
+  CommandResult { exit_code: if rejected > 0 { 1 } else { 0 }, stdout: model_csv(rows), stderr }
+}
+
+test "resends are treated as a plain model says, with the option and without" (
+  sendings: List<Sending>,
+) with scenarios {
+  with_batches(files_of(sendings), () => {
+    expect run_command("--resends in") == model_result(sendings, resends: true)
+    expect run_command("in") == model_result(sendings, resends: false)
+  })
+}
+
+test "with --resends, a later copy changes neither the series nor the exit code" (
+  sendings: List<Sending>,
+  original: u8,
+  distance: u8,
+) with scenarios {
+  files = files_of(sendings)
+  if files.is_empty() { return }
+  from = Int(original) % files.size
+  to = from + Int(distance) % (files.size - from)
+  with_batches(files, () => {
+    before = run_command("--resends in")
+    write_file("in/{files[to].0}.copy", files[from].1)
+    after = run_command("--resends in")
+    expect after.stdout == before.stdout and after.exit_code == before.exit_code
   })
 }

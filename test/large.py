@@ -63,6 +63,43 @@ def a_second_hub_interleaves_with_all_of_the_first():
     assert rows == [(s, MIDNIGHT + 30 * i, i % 2) for s in sensors for i in range(120 * hours)]
 
 
+def the_longest_runs_are_resent_repeated_and_found_to_differ():
+    payload = struct.pack(">65536H", *range(65536))
+    latest = 0xFFFFFFFF
+    Path("resent").mkdir()
+    batches = [
+        encode(1, latest, [(1, 0, MOST - 1, MOST)], payload[:-4]),
+        encode(2, latest, [(1, 0, MOST, MOST)], payload[:-2]),
+        encode(1, latest, [(1, 0, MOST, MOST)], payload[:-2]),
+        encode(1, latest, [(1, 0, MOST, MOST)], payload[:-4] + halves(1)),
+    ]
+    for number, batch in enumerate(batches):
+        Path(f"resent/{number}").write_bytes(batch)
+    done = subprocess.run([os.environ["PROGRAM"], "--resends", "resent"], capture_output=True, text=True)
+    assert (done.returncode, done.stdout.count("\n")) == (1, 1 + MOST), done.stderr
+    last_time = done.stdout.splitlines()[-1].split(",")[1]
+    assert done.stderr.splitlines() == [
+        "repeated 2: 65535 resent",
+        f"rejected 3: sensor 1 has 1 at {last_time}, but its series has NaN; see 1",
+        "total: 2 accepted, 1 repeated, 1 rejected; 65535 new, 131069 resent",
+    ]
+
+
+def a_month_of_overlapping_batches_is_merged():
+    hours, sensors = 720, range(500)
+    entries = [(sensor, 122 * sensor, 61, 60) for sensor in sensors]
+    Path("month").mkdir()
+    for hour in range(hours):
+        run = halves(*[(60 * hour + minute) % 1000 for minute in range(61)])
+        Path(f"month/{hour:03}").write_bytes(encode(1, MIDNIGHT + 3600 * hour, entries, run * len(sensors)))
+    command = [os.environ["PROGRAM"], "--resends", "month"]
+    with subprocess.Popen(command, stdout=subprocess.PIPE, stderr=subprocess.PIPE) as running:
+        lines = sum(block.count(b"\n") for block in iter(lambda: running.stdout.read(1 << 20), b""))
+        listed = running.stderr.read()
+    assert (running.returncode, lines) == (0, 1 + 21_600_500), listed
+    assert listed == b"total: 720 accepted, 0 repeated, 0 rejected; 21600500 new, 359500 resent\n"
+
+
 def the_farthest_range_is_read():
     Path("far").mkdir()
     with open("far/0", "wb") as sparse:
@@ -97,6 +134,8 @@ def a_full_disk_is_reported_however_much_output_is_lost():
 every_half_float_reads_back_at_the_latest_times()
 the_longest_header_is_checked()
 a_second_hub_interleaves_with_all_of_the_first()
+the_longest_runs_are_resent_repeated_and_found_to_differ()
+a_month_of_overlapping_batches_is_merged()
 the_farthest_range_is_read()
 a_batch_with_a_terabyte_after_it_is_rejected_at_once()
 if os.path.exists("/dev/full"):
