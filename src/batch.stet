@@ -14,7 +14,9 @@ pub fn format_time(seconds: Time) -> Text { time.Timestamp.of(Moment.from_second
 
 // The samples that one batch has for one sensor.
 pub type Run { pub readonly sensor: u32, pub readonly samples: List<Sample> }
-  claim @samples.all_distinct(sample => sample.time)
+  claim every i in 0..@samples.size {
+    every j in 0..i { @samples[j].time < @samples[i].time }
+  }
 
 // A batch whose header has passed the layout check.
 pub type Batch { pub readonly hub: u32, pub readonly base: u32, pub readonly runs: List<Run> }

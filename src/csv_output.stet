@@ -39,7 +39,7 @@ pub spec fn csv(rows: [Row]) -> [u8] {
 // Returns the rows that it printed, for its callers' claims.
 pub fn print(merged: Merged) -> ProofOnly<List<Row>> {
   claim if succeeds { io.printed() == csv(result) and are_rows_of(result, merged) }
-  claim if succeeds { result.size == merged.sample_count() }
+  claim if succeeds { result.size == merged.size() }
   claim fails == (io.with_stdout failed _)
 
   spec var rows: [Row] = []
@@ -47,6 +47,7 @@ pub fn print(merged: Merged) -> ProofOnly<List<Row>> {
   sensors = merged.series.keys().sorted()
   for done, sensor in sensors {
     invariant io.printed() is some(out) and out + pending.bytes == csv(rows)
+    invariant rows.size == sensors[..done].sum(it => merged.series.get(it)?.size() else 0)
     invariant is_in_order(rows) and every row in rows { is_in(row, merged) }
     invariant every row in rows { done > 0 and row.sensor <= sensors[done - 1] }
     invariant every i in 0..done {

@@ -41,12 +41,18 @@ pub type Outcome {
   claim @notices == listed_in(@verdicts)
   claim @samples_sent == @verdicts.sum(verdict => samples_in(verdict.fate))
 
+  // The series hold every sample of a batch that wasn't rejected, with the bits that it sent.
+  claim every verdict in @verdicts {
+    if verdict.fate is :accepted(batch) | :repeated(batch) { @merged.holds_all(batch) }
+  }
+
 // The first three count files. The last two count the samples of accepted and repeated batches.
 pub data Total { accepted: Int, repeated: Int, rejected: Int, new: Int, resent: Int }
 
 pub fn Outcome.total(self) -> Total {
   claim @has_total(result)
 
+  proof verdicts_are_counted(@verdicts)
   new = @merged.sample_count()
   Total {
     accepted: @merged.batch_count(),
@@ -57,13 +63,25 @@ pub fn Outcome.total(self) -> Total {
   }
 }
 
+proof fn verdicts_are_counted(verdicts: [Verdict]) {
+  claim accepted_in(verdicts).size == verdicts.count(verdict => verdict.fate is :accepted(_))
+  claim listed_in(verdicts).count(notice => notice is :repeated(_, _))
+    == verdicts.count(verdict => verdict.fate is :repeated(_))
+  claim listed_in(verdicts).count(notice => notice is :rejected(_, _))
+    == verdicts.count(verdict => verdict.fate is :rejected(_))
+  claim verdicts.count(verdict => verdict.fate is :accepted(_))
+      + verdicts.count(verdict => verdict.fate is :repeated(_))
+      + verdicts.count(verdict => verdict.fate is :rejected(_))
+    == verdicts.size
+}
+
 // Each file is counted once, by its verdict. A sample that was sent, and isn't new, is resent.
 pub spec fn Outcome.has_total(self, total: Total) -> Bool {
   total.accepted == @verdicts.count(verdict => verdict.fate is :accepted(_))
     and total.repeated == @verdicts.count(verdict => verdict.fate is :repeated(_))
     and total.rejected == @verdicts.count(verdict => verdict.fate is :rejected(_))
     and total.accepted + total.repeated + total.rejected == @verdicts.size
-    and total.new == @merged.sample_count()
+    and total.new == @merged.size()
     and total.new + total.resent == @verdicts.sum(verdict => samples_in(verdict.fate))
 }
 
@@ -138,6 +156,8 @@ spec fn is_opened(folder: io.Folder) -> Bool {
 }
 
 pub fn merge_folder(path: Path, allows_resends: Bool) -> Outcome {
+  claim if succeeds { result.merged.allows_resends == allows_resends }
+
   // Each entry of the folder gets one verdict, and it's the right one.
   claim if succeeds {
     any io.Folder.list_names(_, below) returned names {
@@ -190,6 +210,7 @@ pub fn merge_folder(path: Path, allows_resends: Bool) -> Outcome {
   // where a name isn't UTF-8.
   names = folder.list_names().sorted_by(name => system.raw_name_bytes(name))
   for done, name in names {
+    invariant outcome.merged.allows_resends == allows_resends
     invariant outcome.verdicts.map(verdict => verdict.name) == names[..done]
     invariant every at, verdict in outcome.verdicts {
       is_right(verdict, accepted_in(outcome.verdicts[..at]), allows_resends)

@@ -62,7 +62,9 @@ fn main() -> u8 {
 
 spec fn has_printed(merged: Merged) -> Bool {
   any csv_output.print(_) returned rows {
-    io.printed() == csv_output.csv(rows) and csv_output.are_rows_of(rows, merged)
+    io.printed() == csv_output.csv(rows)
+      and csv_output.are_rows_of(rows, merged)
+      and rows.size == merged.size()
   }
 }
 

@@ -72,6 +72,7 @@ pub spec fn Conflict.is_true_of(
   accepted: [Accepted],
   allows_resends: Bool,
 ) -> Bool {
+  opaque
   not (allows_resends and repeats(batch, accepted)) and match self {
     :backward(hub, base, previous, see) => hub == batch.hub
       and base == batch.base
@@ -95,6 +96,7 @@ pub spec fn Conflict.is_true_of(
 
 // Each of the batch's samples came in an accepted batch too, with the same bits.
 pub spec fn repeats(batch: Batch, accepted: [Accepted]) -> Bool {
+  opaque
   every run in batch.runs {
     every sample in run.samples {
       any it in accepted {
@@ -150,6 +152,14 @@ spec fn Merged.has_room_for(self, run: Run) -> Bool {
   every sample in run.samples { @fits(run.sensor, sample) }
 }
 
+spec fn Merged.fits_until(self, batch: Batch, sensor: u32, time: Time) -> Bool {
+  any at, run in batch.runs {
+    run.sensor == sensor
+      and (every earlier in 0..at { @has_room_for(batch.runs[earlier]) })
+      and every sample in run.samples { sample.time >= time or @fits(sensor, sample) }
+  }
+}
+
 spec fn Merged.fits(self, sensor: u32, sample: Sample) -> Bool {
   @value_at(sensor, sample.time) is none or (@allows_resends and @has(sensor, sample))
 }
@@ -177,9 +187,19 @@ pub fn Merged.new(allows_resends: Bool) -> Merged {
   Merged { allows_resends, series: Map(), previous: Map(), names: [], accepted: proof_only([]) }
 }
 
-pub fn Merged.batch_count(self) -> Int { @names.size }
+pub fn Merged.batch_count(self) -> Int {
+  claim result == @accepted.size
+
+  @names.size
+}
+
+pub spec fn Merged.size(self) -> Int {
+  @series.keys().sum(sensor => @series.get(sensor)?.size() else 0)
+}
 
 pub fn Merged.sample_count(self) -> Int {
+  claim result == @size()
+
   var count = 0
   for _, series in @series { count += series.size() }
   count
@@ -201,6 +221,16 @@ pub fn Merged.add(edit self, name: Str, batch: Batch) -> Added {
   claim if fails conflict { conflict.is_true_of(batch, @accepted, @allows_resends) }
   claim if succeeds and result == :accepted {
     identical(@accepted, old @accepted + [Accepted { name, batch }])
+  }
+
+  // A backward base time is the reason before any sample, and then the first sample that doesn't
+  // fit.
+  claim if fails conflict {
+    match conflict {
+      :backward(_, _, _, _) => true
+      :clash(sensor, time, _) | :differs(sensor, time, _, _, _) =>
+        not @is_backward(batch) and @fits_until(batch, sensor, time)
+    }
   }
 
   // Unless it's refused, each sample is in its own sensor's series. Nothing else appears anywhere.
@@ -241,6 +271,23 @@ fn Merged.is_all_resent(self, run: Run) -> Bool {
 }
 
 fn Merged.check(self, batch: Batch) {
+  claim succeeds == (not @is_backward(batch) and every run in batch.runs { @has_room_for(run) })
+  claim if fails conflict {
+    if @is_backward(batch) {
+      conflict is :backward(hub, base, previous, see)
+        and @previous.get(hub) is some(last)
+        and hub == batch.hub
+        and base == batch.base
+        and previous == last.base
+        and see == @names[last.source]
+    } else {
+      any at, run in batch.runs {
+        @is_first_misfit(conflict, run)
+          and every earlier in 0..at { @has_room_for(batch.runs[earlier]) }
+      }
+    }
+  }
+
   if @previous.get(batch.hub) is some(last) and batch.base < last.base {
     fail Conflict.backward(batch.hub, batch.base, last.base, @names[last.source])
   }
@@ -248,7 +295,28 @@ fn Merged.check(self, batch: Batch) {
   for run in batch.runs { @check_run(run) }
 }
 
+spec fn Merged.is_first_misfit(self, conflict: Conflict, run: Run) -> Bool {
+  any sample in run.samples {
+    @is_misfit(conflict, run.sensor, sample)
+      and every other in run.samples { other.time >= sample.time or @fits(run.sensor, other) }
+  }
+}
+
+spec fn Merged.is_misfit(self, conflict: Conflict, sensor: u32, sample: Sample) -> Bool {
+  held = @held_at(sensor, sample.time) else return false
+  (sent, kept) = (sample.value.bits(), held.value.bits())
+  held.source < @names.size
+    and if @allows_resends {
+      sent != kept and conflict == :differs(sensor, sample.time, sent, kept, @names[held.source])
+    } else {
+      conflict == :clash(sensor, sample.time, @names[held.source])
+    }
+}
+
 fn Merged.check_run(self, run: Run) {
+  claim succeeds == @has_room_for(run)
+  claim if fails conflict { @is_first_misfit(conflict, run) }
+
   series = @series.get(run.sensor) else return
   for sample in run.samples {
     held = series.get(sample.time) else continue
@@ -263,23 +331,38 @@ fn Merged.check_run(self, run: Run) {
   }
 }
 
-fn add_runs(edit series: Map<u32, Series>, batch: Batch, source: Source) {
-  claim every run in batch.runs {
-    every sample in run.samples {
-      identical(
-        held_in(series, run.sensor, sample.time),
-        some(held_in(old series, run.sensor, sample.time)
-          else Held { value: sample.value, source }),
-      )
-    }
+spec fn has_gained(
+  series: Map<u32, Series>,
+  before: Map<u32, Series>,
+  run: Run,
+  source: Source,
+) -> Bool {
+  every sample in run.samples {
+    identical(
+      held_in(series, run.sensor, sample.time),
+      some(held_in(before, run.sensor, sample.time) else Held { value: sample.value, source }),
+    )
   }
+}
+
+fn add_runs(edit series: Map<u32, Series>, batch: Batch, source: Source) {
+  claim every run in batch.runs { has_gained(series, old series, run, source) }
 
   claim every sensor: u32, time: Time {
     identical(held_in(series, sensor, time), held_in(old series, sensor, time))
       or has_sample(batch, sensor, time)
   }
 
-  for run in batch.runs {
+  for done, run in batch.runs {
+    invariant every earlier in batch.runs[..done] {
+      has_gained(series, old series, earlier, source)
+    }
+
+    invariant every sensor: u32, time: Time {
+      identical(held_in(series, sensor, time), held_in(old series, sensor, time))
+        or any i in 0..done { covers(batch.runs[i], sensor, time) }
+    }
+
     series.get_or_insert(run.sensor, Series.new()).add(run, source)
   }
 }

@@ -14,8 +14,10 @@ pub data Held { value: F16, source: Source }
 // This isn't a list, since a run from a second hub can fall anywhere among the earlier samples.
 pub type Series { values: SortedMap<Slot, F16> }
   claim @values.is_valid()
-  claim every i in 1..@values.entries().size {
-    time_of(@values.entries()[i - 1].key) < time_of(@values.entries()[i].key)
+
+  // No time is there twice.
+  claim every a in @values.entries() {
+    every b in @values.entries() { time_of(a.key) != time_of(b.key) or a.key == b.key }
   }
 
 // A sample's time and then its source, in one number. Keeping the source beside the value instead
