@@ -366,3 +366,37 @@ fn add_runs(edit series: Map<u32, Series>, batch: Batch, source: Source) {
     series.get_or_insert(run.sensor, Series.new()).add(run, source)
   }
 }
+
+// With resends allowed, a copy of a batch changes nothing, whatever came between the two. It's
+// refused only if the original was, so it can't change the exit code either. Only proofs use this.
+pub fn copy_is_harmless(
+  take merged: Merged,
+  original: Accepted,
+  between: [Accepted],
+  name: Str,
+) -> ProofOnly<Bool> {
+  require merged.allows_resends
+  claim result
+
+  was_refused = merged.refuses(original.name, original.batch)
+  for other in between {
+    invariant merged.allows_resends
+    invariant merged.holds_all(original.batch)
+      or (was_refused and merged.is_blocked(original.batch))
+
+    _ = merged.refuses(other.name, other.batch)
+  }
+
+  spec before = merged
+  is_refused = merged.refuses(name, original.batch)
+  proof_only(identical(merged, before) and (was_refused or not is_refused))
+}
+
+fn Merged.refuses(edit self, name: Str, batch: Batch) -> Bool {
+  _ = @add(name, batch) catch _ { return true }
+  false
+}
+
+spec fn Merged.is_blocked(self, batch: Batch) -> Bool {
+  @is_backward(batch) or any run in batch.runs { not @has_room_for(run) }
+}
