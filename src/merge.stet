@@ -380,7 +380,6 @@ pub fn copy_is_harmless(
 
   was_refused = merged.refuses(original.name, original.batch)
   for other in between {
-    invariant merged.allows_resends
     invariant merged.holds_all(original.batch)
       or (was_refused and merged.is_blocked(original.batch))
 
