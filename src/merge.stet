@@ -81,9 +81,11 @@ pub spec fn Conflict.is_true_of(
         is_last_from(accepted, at, hub) and it.batch.base == previous and it.name == see
       }
     :clash(sensor, time, see) => not allows_resends
+      and is_clear_until(batch, sensor, time, accepted, allows_resends)
       and has_sample(batch, sensor, time)
       and any at, it in accepted { is_first_with(accepted, at, sensor, time) and it.name == see }
     :differs(sensor, time, sent, kept, see) => allows_resends
+      and is_clear_until(batch, sensor, time, accepted, allows_resends)
       and sent != kept
       and has_bits(batch, sensor, time, sent)
       and any at, it in accepted {
@@ -91,6 +93,33 @@ pub spec fn Conflict.is_true_of(
           and has_bits(it.batch, sensor, time, kept)
           and it.name == see
       }
+  }
+}
+
+// Nothing refuses the batch before this sample: not its base time, not a sensor that its header
+// lists earlier, and not an earlier time.
+spec fn is_clear_until(
+  batch: Batch,
+  sensor: u32,
+  time: Time,
+  accepted: [Accepted],
+  allows_resends: Bool,
+) -> Bool {
+  (every it in accepted { it.batch.hub != batch.hub or it.batch.base <= batch.base })
+    and any at, run in batch.runs {
+      run.sensor == sensor and every i in 0..=at {
+        every sample in batch.runs[i].samples {
+          (i == at and sample.time >= time)
+            or is_clear(batch.runs[i].sensor, sample, accepted, allows_resends)
+        }
+      }
+    }
+}
+
+spec fn is_clear(sensor: u32, sample: Sample, accepted: [Accepted], allows_resends: Bool) -> Bool {
+  every it in accepted {
+    not has_sample(it.batch, sensor, sample.time)
+      or (allows_resends and has_bits(it.batch, sensor, sample.time, sample.value.bits()))
   }
 }
 
@@ -150,14 +179,6 @@ spec fn Merged.is_backward(self, batch: Batch) -> Bool {
 
 spec fn Merged.has_room_for(self, run: Run) -> Bool {
   every sample in run.samples { @fits(run.sensor, sample) }
-}
-
-spec fn Merged.fits_until(self, batch: Batch, sensor: u32, time: Time) -> Bool {
-  any at, run in batch.runs {
-    run.sensor == sensor
-      and (every earlier in 0..at { @has_room_for(batch.runs[earlier]) })
-      and every sample in run.samples { sample.time >= time or @fits(sensor, sample) }
-  }
 }
 
 spec fn Merged.fits(self, sensor: u32, sample: Sample) -> Bool {
@@ -221,16 +242,6 @@ pub fn Merged.add(edit self, name: Str, batch: Batch) -> Added {
   claim if fails conflict { conflict.is_true_of(batch, @accepted, @allows_resends) }
   claim if succeeds and result == :accepted {
     identical(@accepted, old @accepted + [Accepted { name, batch }])
-  }
-
-  // A backward base time is the reason before any sample, and then the first sample that doesn't
-  // fit.
-  claim if fails conflict {
-    match conflict {
-      :backward(_, _, _, _) => true
-      :clash(sensor, time, _) | :differs(sensor, time, _, _, _) =>
-        not @is_backward(batch) and @fits_until(batch, sensor, time)
-    }
   }
 
   // Unless it's refused, each sample is in its own sensor's series. Nothing else appears anywhere.
