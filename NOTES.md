@@ -52,5 +52,7 @@
   that aren't UTF-8 is cut short, so two such names may look alike.
 - If a rejection, a repeated batch's line or the total can't be written, the series are still
   printed, and only exit code 3 says so.
+- A run can accept 2^30 batches, about a billion, and stops with a panic after that. Their names alone
+  would take tens of gigabytes of memory.
 - A value is printed as the 32-bit float that equals it, as in `0.099975586`, `5.9604645e-8`, `-0`,
   `NaN` or `-Infinity`.

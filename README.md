@@ -26,15 +26,43 @@ Rejected batches go to standard error:
 A reason that depends on an earlier batch names its file: the hub's previous batch, or the one that
 first put a sample in its series.
 
-It exits with 0 if every batch was accepted, 1 if any was rejected, 2 for a wrong argument or a
-folder that can't be read, and 3 if output was lost. If the reader of the series goes away, as with
-`| head`, it ends quietly with 141. Keep the folder main.foreign beside the program, or it exits
-with 2. If the Go code crashes or gives an impossible answer, the command says so and exits with
-101, and prints no series and no rejections.
+It exits with 0 if no batch was rejected, 1 if any was, 2 for a wrong argument or a folder that
+can't be read, and 3 if output was lost. If the reader of the series goes away, as with `| head`, it
+ends quietly with 141. Keep the folder main.foreign beside the program, or it exits with 2. If the
+Go code crashes or gives an impossible answer, the command says so and exits with 101, and prints no
+series and no rejections.
 
 Batches are taken in order of file name, byte by byte, so **names have to sort in upload order**: pad
 numbers with zeros. The series are held in memory. A month of samples from 500 sensors, one a
-minute, takes about 4 seconds and 220 MB.
+minute, takes about 4 seconds and 220 MB, with or without `--resends`.
+
+## Hubs that resend samples
+A resent sample normally rejects its whole batch. With `--resends` it's counted once, and the rest of
+its batch is kept:
+
+    cp tmp/batches/0001.hub tmp/batches/0005.hub
+    tmp/main --resends tmp/batches
+
+A sample is *resent* if its sensor's series already has that time with the same 16 bits, from
+whichever hub. It *differs* if the series has that time with other bits, as with 0 and -0. Otherwise
+it's *new*. So **a resend whose times are shifted, even by a second, counts as new,** and is printed
+beside the first.
+
+A batch with a fault of its own is still rejected. Any other takes the first of these that applies:
+1. All its samples are resent. It's *repeated*: it's listed, changes nothing, and doesn't make the
+   exit code 1.
+2. Its base time is before its hub's previous batch. It's rejected whole.
+3. A sample differs. It's rejected whole, with a reason such as
+   `sensor 7 has 25 at 2027-01-07T03:28:00Z, but its series has 21.5; see 1.hub`.
+4. It's accepted, and its new samples are merged.
+
+After the example's two rejections, standard error now has:
+
+    repeated 0005.hub: 3 resent
+    total: 2 accepted, 1 repeated, 2 rejected; 4 new, 3 resent
+
+The total's first three numbers count the folder's entries, and the last two count the samples of
+accepted and repeated batches. A folder that can't be read has no total.
 
 ## A batch
 Numbers are unsigned and big-endian, and their sizes here are in bytes.
@@ -45,7 +73,7 @@ Numbers are unsigned and big-endian, and their sizes here are in bytes.
 | For each sensor | sensor (4), offset (4, bytes into the payload), count (2), interval (2, seconds) |
 | Payload | IEEE 754 16-bit floats. A sensor's sample *i*, from 0, was taken at base + *i* × interval |
 
-A batch is rejected whole if:
+Without `--resends`, a batch is rejected whole if:
 - it can't be read, it changes while it's being read, or its header can't be decoded
 - a count is zero, a range runs past the payload, or two ranges overlap
 - its payload has 12 or more bytes after the range that ends last, whatever they hold
@@ -65,23 +93,33 @@ samples come from one version of its file, as far as those two can tell. They mi
 keeps the size and either puts the time back or falls within one tick of the disk's clock.
 
 For any folder whose files don't change while they're read, and whatever the Go module answers:
-- Each entry that the folder's listing gives is merged whole, or changes nothing and is listed once.
+- Each entry that the folder's listing gives is accepted, or changes nothing and is listed once.
   The entries are taken in order of name, byte by byte.
 - The Go module is asked once about each file that was read, and is sent that file's whole header.
 - However large a file is, no read asks for more than the longest header, which is 786 KB.
 - A batch that was read and decoded is rejected exactly when its counts, ranges, padding, base time
-  or sample times break the rules above.
+  or samples break the rules above. It's repeated exactly when `--resends` is given, it has no fault
+  of its own, and all its samples are resent.
 - A header and payload that pass those checks fail them if the payload grows by 16 bytes or more, as
   with a second batch, or if entries move from the header's end to the payload or back, as with a
   wrong number of sensors.
-- The reason for a rejection is true of that file, with the sensors, sizes and times that it names.
-  If the file couldn't be read or decoded, it's the reason that the system or the Go module gave.
-- Each accepted sample has the bits that its range holds and the time that the header gives it. It
-  goes into its own sensor's series and no other, and no later batch removes or changes it.
-- After the heading, the output has one row for each accepted sample and nothing else, by sensor and
-  then in strictly increasing time.
-- The command exits with 2 if the folder can't be listed, and 3 if a write of the series or of a
-  rejection fails. Otherwise it exits with 1 if it rejected a batch, and 0 if it didn't.
+- The reason for a rejection is true of that file, with the sensors, sizes, times and values that it
+  names. If the file couldn't be read or decoded, it's the reason that the system or the Go module
+  gave.
+- A backward base time is the reason before any sample is, and then the first sample that's in the
+  way. The file to see is the hub's last accepted batch, or the first accepted one with that sample.
+- Each sample of a batch that isn't rejected has the bits that its range holds and the time that the
+  header gives it. It's in its own sensor's series and no other, and no later batch removes or
+  changes it.
+- After the heading, the output has one row for each sensor and time among those samples and nothing
+  else, by sensor and then in strictly increasing time.
+- There's a total only with `--resends`, and it comes after the listed batches. It counts each entry
+  once, "new" is the number of rows, and "resent" is the rest of the samples of accepted and repeated
+  batches.
+- With `--resends`, merging the same batch again at any later point changes nothing, and it's
+  rejected only if it was the first time.
+- The command exits with 2 if the folder can't be listed, and 3 if a write of the series, of a listed
+  batch or of the total fails. Otherwise it exits with 1 if it rejected a batch, and 0 if it didn't.
 
 The proofs start from what the system and the Go module answer, and end where text is handed to
 standard output and standard error. They're about runs that finish, and don't rule out a panic or
@@ -95,8 +133,11 @@ just past the entries that it returned, and within the file. If not, the command
   damaged headers.
 - That a whole file is rejected with a batch appended or its number of sensors changed, since that
   depends on how the Go module reads it.
-- How a row and a rejection are put into words. The whole command, with its reasons, is compared with
-  a plain model, and every 16-bit float with Python's reading of it.
+- That a later copy of a whole file changes neither the series nor the exit code with `--resends`,
+  since the Go module has to read both alike.
+- How a row, a listed batch and the total are put into words, and how names are quoted. The whole
+  command, with its reasons, is compared with plain models, and every 16-bit float with Python's
+  reading of it.
 - That no more of a file is read than its first 786 KB and its sensors' ranges.
 - That a change, or a range that can't be read, is the reason given even if bytes follow the last
   range.
