@@ -1,12 +1,19 @@
 # Notes
 
+## Open question
+**What should `--minutes` print when a sensor has several samples in one minute?** Its ticket rounds
+every time down. But that would give a series the same time twice, against rule 4 and SPEC.md, and
+keeping only one of the samples would break rules 3 and 8. So for now the minute's first sample is
+rounded down, and **the others keep their exact times**: 03:27:17 and 03:27:47 are printed as 03:27:00
+and 03:27:47. To have only whole minutes, the owner would have to relax rule 4, or rules 3 and 8.
+
 ## Rules that must always hold
 1. A batch gives no samples if a sensor's range runs past the payload, two ranges overlap, or a count
    is zero.
 2. A batch gives no samples if its base time is before that of the same hub's previous batch.
 3. Every sample of a batch that isn't rejected is printed exactly once, in its own sensor's series,
    with the bits that this batch sent. No later batch changes it, and a series holds nothing else.
-4. Each series is strictly increasing in time.
+4. Each series is strictly increasing in time, as it's printed, with or without `--minutes`.
 5. No batch is lost silently. All its samples are in the series, or it changes nothing and is listed
    with a reason, and a batch with nothing wrong is never rejected.
 6. A batch that would be accepted or repeated is rejected, and gives no samples, if another batch is
@@ -17,6 +24,8 @@
    after the heading.
 9. With `--resends`, adding a copy of any file, under a name that sorts later, changes neither the
    series nor the exit code.
+10. A printed time is never later than its sample was taken, and is always within the same minute.
+11. `--minutes` changes neither the batches that are listed, nor their reasons, nor the exit code.
 
 ## Other rules
 - The byte layout is the one in README.md. It adds to SPEC.md a hub id in the header, and an interval
@@ -35,6 +44,8 @@
   or the file that first put the sample there, and it's quoted as a rejected file's name is.
 - Where several samples are in the way, the reason gives the first such sensor in the header's order,
   at its earliest such time.
+- With `--minutes`, a sensor's first sample in a minute is the one that was taken first, whichever
+  batch or hub sent it. Nothing on standard error says that a later one kept its seconds.
 - Sensor ids are building-wide: two hubs that report sensor 7 feed one series.
 - A base time equal to the previous batch's isn't "before" it.
 - A header that lists no sensors has a count of zero, and is rejected.
