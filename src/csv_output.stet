@@ -5,7 +5,7 @@ import ./merge { Merged }
 
 const block_size = 64 * 1024
 
-pub data Row { sensor: u32, sample: Sample }
+pub data Row { sensor: u32, sample: Sample, printed_time: Time }
 
 // The rows are all of the series' samples and nothing else, by sensor and then by time.
 pub spec fn are_rows_of(rows: [Row], merged: Merged) -> Bool {
@@ -37,7 +37,7 @@ pub spec fn csv(rows: [Row]) -> [u8] {
 }
 
 // Returns the rows that it printed, for its callers' claims.
-pub fn print(merged: Merged) -> ProofOnly<List<Row>> {
+pub fn print(merged: Merged, in_minutes: Bool) -> ProofOnly<List<Row>> {
   claim if succeeds { io.printed() == csv(result) and are_rows_of(result, merged) }
   claim if succeeds { result.size == merged.size() }
   claim fails == (io.with_stdout failed _)
@@ -58,11 +58,14 @@ pub fn print(merged: Merged) -> ProofOnly<List<Row>> {
 
     spec earlier = rows
     samples = merged.series[sensor].samples()
-    for at, sample in samples {
+    for at in 0..samples.size {
       invariant io.printed() is some(out) and out + pending.bytes == csv(rows)
-      invariant identical(rows, earlier + samples[..at].map(it => Row { sensor, sample: it }))
+      invariant identical(
+        rows,
+        earlier + range_list(0, at).map(i => row_at(sensor, samples, i, in_minutes)),
+      )
 
-      row = Row { sensor, sample }
+      row = row_at(sensor, samples, at, in_minutes)
       spec rows = rows + [row]
       pending.add(line(row))
       if pending.size >= block_size {
@@ -76,10 +79,18 @@ pub fn print(merged: Merged) -> ProofOnly<List<Row>> {
   proof_only(rows)
 }
 
+// Only a minute's first sample is rounded, since a series can't have the same time twice.
+fn row_at(sensor: u32, samples: [Sample], at: Int, in_minutes: Bool) -> Row {
+  sample = samples[at]
+  minute = sample.time - sample.time % 60
+  is_first = at == 0 or samples[at - 1].time < minute
+  Row { sensor, sample, printed_time: if in_minutes and is_first { minute } else { sample.time } }
+}
+
 // Unlike Console.print, this fails as soon as output is lost. It's called for each block, and not
 // once around the loop, since a proof can't follow the output through a loop in its closure.
 fn write(block: Str) { io.with_stdout(add => add(block)) }
 
 fn line(row: Row) -> Text {
-  "{row.sensor},{format_time(row.sample.time)},{format_value(row.sample.value)}\n"
+  "{row.sensor},{format_time(row.printed_time)},{format_value(row.sample.value)}\n"
 }

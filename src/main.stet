@@ -1,4 +1,4 @@
-// hubmerge [--resends] FOLDER
+// hubmerge [--resends] [--minutes] FOLDER
 //
 // Prints the samples of a folder's batches as one series for each sensor, and lists the rejected
 // and repeated batches on standard error.
@@ -13,6 +13,7 @@ import ./merge { Merged }
 data Options {
   folder: cli.File,
   resends: Bool,  // count a resent sample once, and keep the rest of its batch
+  minutes: Bool,  // round times down to the minute, but only a sensor's first in each minute
 }
 
 Options is cli.Cli { folder as "FOLDER" }
@@ -52,7 +53,7 @@ fn main() -> u8 {
   }
 
   is_listed = list(outcome, with_total: options.resends)
-  _ = csv_output.print(outcome.merged) catch e {
+  _ = csv_output.print(outcome.merged, options.minutes) catch e {
     return io.report(3, "hubmerge: the output is incomplete: {e}")
   }
 
@@ -61,7 +62,7 @@ fn main() -> u8 {
 }
 
 spec fn has_printed(merged: Merged) -> Bool {
-  any csv_output.print(_) returned rows {
+  any csv_output.print(_, _) returned rows {
     io.printed() == csv_output.csv(rows)
       and csv_output.are_rows_of(rows, merged)
       and rows.size == merged.size()
