@@ -14,13 +14,13 @@ from batches import MIDNIGHT, encode, halves
 MOST = 0xFFFF  # The most sensors in a header, and the most samples for each.
 
 
-def merge(name, batches):
+def merge(name, batches, *options):
     """Returns the output as (sensor, time, value) rows, and the lines that list rejections."""
     folder = Path(name)
     folder.mkdir()
     for number, batch in enumerate(batches):
         (folder / f"{number:06}").write_bytes(batch)
-    done = subprocess.run([os.environ["PROGRAM"], folder], capture_output=True, text=True)
+    done = subprocess.run([os.environ["PROGRAM"], *options, folder], capture_output=True, text=True)
     assert done.returncode == (1 if done.stderr else 0), (done.returncode, done.stderr)
     rows = []
     for line in done.stdout.splitlines()[1:]:
@@ -63,6 +63,18 @@ def a_second_hub_interleaves_with_all_of_the_first():
     assert rows == [(s, MIDNIGHT + 30 * i, i % 2) for s in sensors for i in range(120 * hours)]
 
 
+def the_longest_runs_are_rounded_at_the_earliest_and_latest_times():
+    latest = 0xFFFFFFFF
+    batches = [
+        encode(1, 0, [(1, 0, MOST, 1)], halves(1) * MOST),
+        encode(1, latest, [(2, 0, MOST, MOST)], halves(2) * MOST),
+    ]
+    rows, rejected = merge("minutes", batches, "--minutes")
+    assert rejected == []
+    assert rows[:MOST] == [(1, second, 1) for second in range(MOST)]
+    assert rows[MOST:] == [(2, (latest + i * MOST) // 60 * 60, 2) for i in range(MOST)]
+
+
 def the_longest_runs_are_resent_repeated_and_found_to_differ():
     payload = struct.pack(">65536H", *range(65536))
     latest = 0xFFFFFFFF
@@ -100,6 +112,22 @@ def a_month_of_overlapping_batches_is_merged():
     assert listed == b"total: 720 accepted, 0 repeated, 0 rejected; 21600500 new, 359500 resent\n"
 
 
+def a_month_is_printed_on_whole_minutes():
+    hours, sensors = 720, range(500)
+    entries = [(sensor, 120 * sensor, 60, 60) for sensor in sensors]
+    payload = halves(1) * 60 * len(sensors)
+    Path("late").mkdir()
+    for hour in range(hours):
+        Path(f"late/{hour:03}").write_bytes(encode(1, MIDNIGHT + 3600 * hour + 17, entries, payload))
+    with subprocess.Popen([os.environ["PROGRAM"], "--minutes", "late"], stdout=subprocess.PIPE) as running:
+        assert running.stdout.readline() == b"sensor,time,value\n"
+        rows = whole = 0
+        while block := running.stdout.read(1 << 20) + running.stdout.readline():
+            rows += block.count(b"\n")
+            whole += block.count(b":00Z,")
+    assert (running.returncode, rows, whole) == (0, 21_600_000, 21_600_000)
+
+
 def the_farthest_range_is_read():
     Path("far").mkdir()
     with open("far/0", "wb") as sparse:
@@ -134,8 +162,10 @@ def a_full_disk_is_reported_however_much_output_is_lost():
 every_half_float_reads_back_at_the_latest_times()
 the_longest_header_is_checked()
 a_second_hub_interleaves_with_all_of_the_first()
+the_longest_runs_are_rounded_at_the_earliest_and_latest_times()
 the_longest_runs_are_resent_repeated_and_found_to_differ()
 a_month_of_overlapping_batches_is_merged()
+a_month_is_printed_on_whole_minutes()
 the_farthest_range_is_read()
 a_batch_with_a_terabyte_after_it_is_rejected_at_once()
 if os.path.exists("/dev/full"):
