@@ -28,6 +28,10 @@ fn main() -> u8 {
     }
   }
 
+  claim before csv_output.print(_, in_minutes) {
+    any cli.read<Options>(_) returned options { in_minutes == options.minutes }
+  }
+
   // A folder that can't be read, and lost output, each have their own exit code.
   claim if merge_folder failed _ { result == 2 }
   claim if csv_output.print failed _ { result == 3 }
@@ -62,9 +66,11 @@ fn main() -> u8 {
 }
 
 spec fn has_printed(merged: Merged) -> Bool {
-  any csv_output.print(_, _) returned rows {
+  any csv_output.print(_, in_minutes) returned rows {
     io.printed() == csv_output.csv(rows)
       and csv_output.are_rows_of(rows, merged)
+      and csv_output.have_right_times(rows, merged, in_minutes)
+      and csv_output.have_safe_times(rows)
       and rows.size == merged.size()
   }
 }
