@@ -34,7 +34,21 @@ series and no rejections.
 
 Batches are taken in order of file name, byte by byte, so **names have to sort in upload order**: pad
 numbers with zeros. The series are held in memory. A month of samples from 500 sensors, one a
-minute, takes about 4 seconds and 220 MB, with or without `--resends`.
+minute, takes about 4 seconds and 220 MB, whatever the options.
+
+## Times on the whole minute
+Hubs sample at different seconds. To line their sensors up, `--minutes` prints times rounded down to
+the whole minute, so 03:27:17 and 03:27:43 both become 03:27:00:
+
+    tmp/main --minutes tmp/batches
+
+A series can't have the same time twice, and no sample is left out. So **if a sensor has several
+samples in one minute, only the first is rounded,** and the others keep their exact times, as sensor
+7's sample at 00:00:30 does in the example. Each minute in which a sensor has a sample gets exactly
+one row on the whole minute, and a minute with none gets no row.
+
+Batches are still judged by their exact times, and reasons still give those. The option changes
+neither standard error nor the exit code, and it works together with `--resends`.
 
 ## Hubs that resend samples
 A resent sample normally rejects its whole batch. With `--resends` it's counted once, and the rest of
@@ -112,7 +126,11 @@ For any folder whose files don't change while they're read, and whatever the Go 
   header gives it. It's in its own sensor's series and no other, and no later batch removes or
   changes it.
 - After the heading, the output has one row for each sensor and time among those samples and nothing
-  else, by sensor and then in strictly increasing time.
+  else, by sensor and then in strictly increasing time. That's true of the printed times too, with
+  or without `--minutes`.
+- A printed time is never later than its sample was taken, and is within the same minute. With
+  `--minutes`, a sensor's first sample in each minute is printed on the whole minute. Every other
+  time is exact.
 - There's a total only with `--resends`, and it comes after the listed batches. It counts each entry
   once, "new" is the number of rows, and "resent" is the rest of the samples of accepted and repeated
   batches.
@@ -135,6 +153,8 @@ just past the entries that it returned, and within the file. If not, the command
   depends on how the Go module reads it.
 - That a later copy of a whole file changes neither the series nor the exit code with `--resends`,
   since the Go module has to read both alike.
+- That two runs, with and without `--minutes`, list the same lines and exit alike. The rules above
+  for reasons, the total and exit codes are proved for both, by exact times.
 - How a row, a listed batch and the total are put into words, and how names are quoted. The whole
   command, with its reasons, is compared with plain models, and every 16-bit float with Python's
   reading of it.
