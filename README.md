@@ -96,52 +96,62 @@ Without `--resends`, a batch is rejected whole if:
   by repeating a time that's already in its series
 
 Up to 11 bytes after the last range are padding, and gaps of any size may come before and between
-the ranges. So a batch is rejected if another was appended to it, or if its number of sensors was
+the ranges. So a sound batch is rejected if another is appended to it, or if its number of sensors is
 damaged. But a batch has no checksum, and **other damage, as to a sample or a sensor id, can pass
 unnoticed.**
 
 ## What's proved
-For any file, even one that changes while it's read: it gives samples only if its size and
-modification time were the same before its first read as after its last. So a batch's header and
-samples come from one version of its file, as far as those two can tell. They miss a rewrite that
-keeps the size and either puts the time back or falls within one tick of the disk's clock.
+The proofs have these limits:
+- They take the Go module's reading of each header, and the system's answers, as given.
+- They cover the sensors, times, values and names that go into each line, but not how those are
+  written out as text.
+- They're about runs that finish, so they don't rule out a panic or running out of memory.
 
-For any folder whose files don't change while they're read, and whatever the Go module answers:
-- Each entry that the folder's listing gives is accepted, or changes nothing and is listed once.
-  The entries are taken in order of name, byte by byte.
-- The Go module is asked once about each file that was read, and is sent that file's whole header.
-- However large a file is, no read asks for more than the longest header, which is 786 KB.
+**For any file, even one that changes while it's read:** it gives samples only if its size and
+modification time were the same before its first read as after its last. That can miss a rewrite
+that keeps the size: one that's paused halfway, goes through a memory mapping, puts the time back,
+or falls within one tick of the disk's clock. Old and new bytes may then be mixed.
+
+**For any folder whose files don't change while they're read,** the rest holds too.
+
+Which batches are accepted:
+- The folder's entries are taken in order of name, byte by byte. Each is accepted, or else changes
+  no series and is listed once.
 - A batch that was read and decoded is rejected exactly when its counts, ranges, padding, base time
   or samples break the rules above. It's repeated exactly when `--resends` is given, it has no fault
   of its own, and all its samples are resent.
-- A header and payload that pass those checks fail them if the payload grows by 16 bytes or more, as
-  with a second batch, or if entries move from the header's end to the payload or back, as with a
-  wrong number of sensors.
-- The reason for a rejection is true of that file, with the sensors, sizes, times and values that it
-  names. If the file couldn't be read or decoded, it's the reason that the system or the Go module
-  gave.
-- A backward base time is the reason before any sample is, and then the first sample that's in the
-  way. The file to see is the hub's last accepted batch, or the first accepted one with that sample.
+- A sound batch is rejected once 16 or more bytes are appended to it, as with a second batch, or once
+  its number of sensors alone is changed. A batch that was already cut short isn't covered: what's
+  appended to it can pass for its samples.
+- With `--resends`, a later copy of a batch changes no series. The copy is rejected only if the
+  original was.
+
+The reasons:
+- A reason is true of its file, with the sensors, sizes, times and values that it names. If the file
+  couldn't be read or decoded, it's the reason that the system or the Go module gave.
+- If a batch conflicts with earlier ones, the reason is its backward base time if it has one, and
+  otherwise its first conflicting sample. `see` names the hub's last accepted batch, or the first
+  accepted batch with that sample.
+
+The output, if it can be written:
 - Each sample of a batch that isn't rejected has the bits that its range holds and the time that the
   header gives it. It's in its own sensor's series and no other, and no later batch removes or
   changes it.
-- After the heading, the output has one row for each sensor and time among those samples and nothing
-  else, by sensor and then in strictly increasing time. That's true of the printed times too, with
-  or without `--minutes`.
+- After the heading, there's one row for each sensor and time among those samples, and nothing else.
+  The rows go by sensor, and a sensor's printed times strictly increase, even with `--minutes`.
 - A printed time is never later than its sample was taken, and is within the same minute. With
   `--minutes`, a sensor's first sample in each minute is printed on the whole minute. Every other
   time is exact.
 - There's a total only with `--resends`, and it comes after the listed batches. It counts each entry
   once, "new" is the number of rows, and "resent" is the rest of the samples of accepted and repeated
   batches.
-- With `--resends`, merging the same batch again at any later point changes nothing, and it's
-  rejected only if it was the first time.
-- The command exits with 2 if the folder can't be listed, and 3 if a write of the series, of a listed
-  batch or of the total fails. Otherwise it exits with 1 if it rejected a batch, and 0 if it didn't.
 
-The proofs start from what the system and the Go module answer, and end where text is handed to
-standard output and standard error. They're about runs that finish, and don't rule out a panic or
-running out of memory.
+Exit codes and reading:
+- The command exits with 2 if the folder can't be listed, and 3 if the series, a listed batch or the
+  total can't be written. Otherwise it exits with 1 if it rejected a batch, and 0 if it didn't. The
+  exception is 141, when the reader of the series goes away, which is only tested.
+- The Go module is asked once about each file that was read, and is sent that file's whole header.
+- However large a file is, no single read asks for more than the longest header, which is 786 KB.
 
 **Checked on every call:** that the Go module's answer fits its types, and that its payload starts
 just past the entries that it returned, and within the file. If not, the command stops.
@@ -149,15 +159,14 @@ just past the entries that it returned, and within the file. If not, the command
 **Only tested:**
 - That the Go module reads a header correctly. It's compared with a plain reading, on sound and
   damaged headers.
-- That a whole file is rejected with a batch appended or its number of sensors changed, since that
-  depends on how the Go module reads it.
-- That a later copy of a whole file changes neither the series nor the exit code with `--resends`,
-  since the Go module has to read both alike.
+- That it reads a header the same way after a batch is appended, after the number of sensors is
+  changed, and in a copy of the file. The rules above for those three cases rely on this, and each
+  case is tested on whole files.
 - That two runs, with and without `--minutes`, list the same lines and exit alike. The rules above
   for reasons, the total and exit codes are proved for both, by exact times.
-- How a row, a listed batch and the total are put into words, and how names are quoted. The whole
-  command, with its reasons, is compared with plain models, and every 16-bit float with Python's
-  reading of it.
+- How a row, a listed batch and the total are written as text, including dates, values and quoted
+  names. The whole command, with its reasons, is compared with plain models, and every 16-bit float
+  with Python's reading of it.
 - That no more of a file is read than its first 786 KB and its sensors' ranges.
 - That a change, or a range that can't be read, is the reason given even if bytes follow the last
   range.
