@@ -298,6 +298,37 @@ test "an empty folder has a total, and one that can't be read has none" with sce
   })
 }
 
+test "an upload in progress doesn't shut out its hub's batches" with scenarios {
+  latest = encode_runs(1, 1_799_292_540, [(7, [24.0])])
+  files: List<(Text, List<u8>)> = [
+    ("1.hub", encode_runs(1, 1_799_292_420, [(7, [21.0])])),
+    ("2.hub", encode_runs(1, 1_799_292_480, [(7, [21.5])])),
+    ("3.hub", latest),
+    (".3.hub.Xa81Qz", latest),
+  ]
+  stdout = output_of([(7, 27, "21"), (7, 28, "21.5"), (7, 29, "24")])
+  stderr = "rejected .3.hub.Xa81Qz: its name begins with a dot\n"
+  with_batches(files, () => {
+    expect run_command("in") == CommandResult { exit_code: 1, stdout, stderr }
+  })
+}
+
+test "dot names count toward the total, and the folder's own name may have a dot" with scenarios {
+  stderr = """
+    rejected .2.hub.tmp: its name begins with a dot
+    rejected .keep: its name begins with a dot
+    total: 1 accepted, 0 repeated, 2 rejected; 1 new, 0 resent
+
+    """
+  with_batches([], () => {
+    write_file(".in/1.hub", encode_runs(1, 1_799_292_420, [(7, [21.0])]))
+    write_file(".in/.2.hub.tmp", encode_runs(1, 1_799_292_540, [(7, [24.0])]))
+    write_file(".in/.keep", "x")
+    expect run_command("--resends .in")
+      == CommandResult { exit_code: 1, stdout: output_of([(7, 27, "21")]), stderr }
+  })
+}
+
 test "--minutes lines up two hubs that sample at different seconds" with scenarios {
   files: List<(Text, List<u8>)> = [
     ("1.hub", encode_runs(1, 1_799_292_437, [(7, [21.5, 21.0])])),
