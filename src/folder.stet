@@ -46,6 +46,13 @@ pub type Outcome {
     if verdict.fate is :accepted(batch) | :repeated(batch) { @merged.holds_all(batch) }
   }
 
+  // An entry whose name begins with a dot gives no samples, so it can't be in another's way.
+  claim every verdict in @verdicts {
+    if begins_with_dot(verdict.name) { verdict.fate is :rejected(_) }
+  }
+
+spec fn begins_with_dot(name: Str) -> Bool { name.size > 0 and name[0] == '.' }
+
 // The first three count files. The last two count the samples of accepted and repeated batches.
 pub data Total { accepted: Int, repeated: Int, rejected: Int, new: Int, resent: Int }
 
@@ -186,6 +193,9 @@ pub fn merge_folder(path: Path, allows_resends: Bool) -> Outcome {
   claim if fails {
     io.Folder.open_to_read failed _ or io.Folder.list_names failed _
   }
+
+  // An entry whose name begins with a dot is never opened.
+  claim before io.Folder.open(_, name) { not begins_with_dot(name) }
 
   // However large a file is, no read asks for more than the longest header.
   claim before io.File.read_exact(_, _, size) { size <= 16 + 12 * 65_535 }

@@ -858,6 +858,34 @@ test "with --resends, a later copy changes neither the series nor the exit code"
   })
 }
 
+type Contents = batch(Sending) | bytes(List<u8>) | folder(Sending)
+
+test "entries whose names begin with a dot change no series, and no other entry's fate" (
+  sendings: List<Sending>,
+  hidden: List<Contents>,
+  resends: Bool,
+) with scenarios {
+  command = if resends { "--resends in" } else { "in" }
+  with_batches(files_of(sendings), () => {
+    before = run_command(command)
+    var listed = ""
+    for number, contents in hidden {
+      name = ".{number.zero_pad(6)}"
+      listed += "rejected {name}: its name begins with a dot\n"
+      match contents {
+        :batch(sending) => write_file("in/{name}", sending.bytes())
+        :bytes(bytes) => write_file("in/{name}", bytes)
+        :folder(sending) => write_file("in/{name}/inner", sending.bytes())
+      }
+    }
+
+    rejected = before.stderr.lines().count(line => line.starts_with("rejected "))
+    others = before.stderr.replace("{rejected} rejected;", "{rejected + hidden.size} rejected;")
+    exit_code = if hidden.is_empty() { before.exit_code } else { 1 }
+    expect run_command(command) == CommandResult { ..before, exit_code, stderr: listed + others }
+  })
+}
+
 // A third model, of --minutes. It trims the seconds off the plain output, as one would by hand,
 // unless the sensor already has a row at that minute.
 fn model_minutes(stdout: Str) -> Text {
