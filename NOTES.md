@@ -23,9 +23,10 @@ and 03:27:47. To have only whole minutes, the owner would have to relax rule 4, 
 8. The total of `--resends` is true: each entry is counted once, and "new" is the number of rows
    after the heading.
 9. With `--resends`, adding a copy of any file, under a name that sorts later, changes neither the
-   series nor the exit code.
+   series nor the exit code, so long as neither name begins with a dot.
 10. A printed time is never later than its sample was taken, and is always within the same minute.
 11. `--minutes` changes neither the batches that are listed, nor their reasons, nor the exit code.
+12. An entry whose name begins with a dot changes no series, and no other entry's fate.
 
 ## Other rules
 - The byte layout is the one in README.md. It adds to SPEC.md a hub id in the header, and an interval
@@ -57,8 +58,8 @@ and 03:27:47. To have only whole minutes, the owner would have to relax rule 4, 
   that's already in a series.
 - Bytes after the last range are counted from the file's size, so gigabytes of them take no longer
   to reject than a few.
-- Every entry of the folder counts as a batch, whatever its name. A subfolder, a link or a pipe is
-  listed as rejected, and isn't entered or followed.
+- Every entry of the folder counts as a batch. A subfolder, a link or a pipe is listed as rejected,
+  and isn't entered or followed. If its name begins with a dot, that's the reason.
 - A rejected file's name is quoted and escaped unless it's a plain word. One with about 250 bytes
   that aren't UTF-8 is cut short, so two such names may look alike.
 - If a rejection, a repeated batch's line or the total can't be written, the series are still

@@ -36,6 +36,15 @@ Batches are taken in order of file name, byte by byte, so **names have to sort i
 numbers with zeros. The series are held in memory. A month of samples from 500 sensors, one a
 minute, takes about 4 seconds and 220 MB, whatever the options.
 
+**Upload a batch under a name that begins with a dot, and rename it when it's complete,** rather than
+rewriting a file in place. An entry with such a name is rejected unread, whatever it is or holds, so
+it can't get in another batch's way:
+
+    rejected .0025.hub.Xa81Qz: its name begins with a dot
+
+It counts toward the exit code and any total, like any rejection. The folder's own name may begin
+with a dot.
+
 ## Times on the whole minute
 Hubs sample at different seconds. To line their sensors up, `--minutes` prints times rounded down to
 the whole minute, so 03:27:17 and 03:27:43 both become 03:27:00:
@@ -88,6 +97,7 @@ Numbers are unsigned and big-endian, and their sizes here are in bytes.
 | Payload | IEEE 754 16-bit floats. A sensor's sample *i*, from 0, was taken at base + *i* × interval |
 
 Without `--resends`, a batch is rejected whole if:
+- its name begins with a dot
 - it can't be read, it changes while it's being read, or its header can't be decoded
 - a count is zero, a range runs past the payload, or two ranges overlap
 - its payload has 12 or more bytes after the range that ends last, whatever they hold
@@ -117,14 +127,16 @@ or falls within one tick of the disk's clock. Old and new bytes may then be mixe
 Which batches are accepted:
 - The folder's entries are taken in order of name, byte by byte. Each is accepted, or else changes
   no series and is listed once.
+- An entry whose name begins with a dot is never opened, and is rejected for its name. It changes no
+  series, and no other entry's fate.
 - A batch that was read and decoded is rejected exactly when its counts, ranges, padding, base time
   or samples break the rules above. It's repeated exactly when `--resends` is given, it has no fault
   of its own, and all its samples are resent.
 - A sound batch is rejected once 16 or more bytes are appended to it, as with a second batch, or once
   its number of sensors alone is changed. A batch that was already cut short isn't covered: what's
   appended to it can pass for its samples.
-- With `--resends`, a later copy of a batch changes no series. The copy is rejected only if the
-  original was.
+- With `--resends`, a later copy of a batch changes no series, and is rejected only if the original
+  was, so long as neither name begins with a dot.
 
 The reasons:
 - A reason is true of its file, with the sensors, sizes, times and values that it names. If the file

@@ -7,6 +7,7 @@ import ./layout { Fault }
 import ./merge { Accepted, Conflict, Merged, repeats }
 
 pub type Reason =
+  | dot_name
   | unreadable(FsError)
   | undecodable(Undecodable)
   | impossible(Fault)
@@ -15,6 +16,7 @@ pub type Reason =
 Reason is Shown {
   fn text(self) -> LogLine {
     match self {
+      :dot_name => "its name begins with a dot"
       :unreadable(error) => unquoted_line("it can't be read: {error}")
       :undecodable(problem) => unquoted_line("{problem}")
       :impossible(fault) => unquoted_line("{fault}")
@@ -116,7 +118,9 @@ spec fn listed_in(verdicts: [Verdict]) -> [Notice] {
 
 // Whether the verdict follows from the file of that name, and the batches accepted before it.
 spec fn is_right(verdict: Verdict, earlier: [Accepted], allows_resends: Bool) -> Bool {
-  if verdict.fate is :rejected(:unreadable(reason)) {
+  if begins_with_dot(verdict.name) {
+    verdict.fate is :rejected(:dot_name)
+  } else if verdict.fate is :rejected(:unreadable(reason)) {
     has_failed_to_read(verdict.name, reason)
   } else {
     any io.Folder.open(_, name) returned file {
@@ -154,7 +158,7 @@ spec fn is_fate_of(fate: Fate, file: [u8], earlier: [Accepted], allows_resends: 
     }
     :rejected(:undecodable(problem)) => is_undecodable(file, problem)
     :rejected(:impossible(fault)) => has_fault(file, fault)
-    :rejected(:unreadable(_)) => false
+    :rejected(:dot_name | :unreadable(_)) => false
   }
 }
 
@@ -238,6 +242,9 @@ fn Outcome.add_file(edit self, folder: io.Folder, name: Str) {
     and verdict.name == name
     and is_right(verdict, old @merged.accepted, @merged.allows_resends)
   claim Decoder.decode.calls.size <= 1
+
+  // This may be an upload in progress, which would sort before its hub's earlier batches.
+  if name.starts_with(".") { return @reject(name, :dot_name) }
 
   batch = Batch.read(folder.open(name)) catch failure {
     return @reject(name, match failure {

@@ -329,6 +329,22 @@ test "dot names count toward the total, and the folder's own name may have a dot
   })
 }
 
+test "dot names are listed in name order, and only a leading dot counts" with scenarios {
+  names: List<Text> = ["-.", ". x", "...", system.decode_file_name([0x2e, 0xff]), "1.", "a.b"]
+  stderr = """
+    rejected -.: its header is cut short
+    rejected ". x": its name begins with a dot
+    rejected ...: its name begins with a dot
+    rejected ".\\x\{ff}": its name begins with a dot
+    rejected 1.: its header is cut short
+    rejected a.b: its header is cut short
+
+    """
+  with_batches(names.map(name => (name, List<u8>())), () => {
+    expect run_command("in") == CommandResult { exit_code: 1, stdout: heading, stderr }
+  })
+}
+
 test "--minutes lines up two hubs that sample at different seconds" with scenarios {
   files: List<(Text, List<u8>)> = [
     ("1.hub", encode_runs(1, 1_799_292_437, [(7, [21.5, 21.0])])),
@@ -473,7 +489,7 @@ test "the earlier file's name is written just as a rejected file's is" with scen
 
 test "names are ordered byte by byte, and not by case, number or language" with scenarios {
   in_order: List<List<u8>> = [
-    concat([".hidden"]),
+    concat(["-1"]),
     concat(["10"]),
     concat(["9"]),
     concat(["Z"]),

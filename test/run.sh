@@ -57,6 +57,19 @@ expect_exit 1 "$PROGRAM" in --resends > out
 diff expected out
 test "$(tail -n 1 err)" = "total: 1 accepted, 0 repeated, 3 rejected; 2 new, 0 resent"
 
+# A dot name is the reason, whatever the entry is.
+mkdir dots dots/.folder
+cp in/good dots
+ln -s missing dots/.link
+mkfifo dots/.pipe
+expect_exit 1 "$PROGRAM" dots > out
+diff expected out
+diff - err <<END
+rejected .folder: its name begins with a dot
+rejected .link: its name begins with a dot
+rejected .pipe: its name begins with a dot
+END
+
 expect_exit 2 "$PROGRAM" missing
 expect_exit 2 "$PROGRAM" in/good
 if [ -e /dev/full ]; then
