@@ -128,6 +128,16 @@ test "longer gaps may come before and between the ranges" with scenarios {
   })
 }
 
+test "a batch with a lowered count is rejected, though its range isn't the last" with scenarios {
+  var damaged =
+    encode_runs(1, 1_799_292_420, [(7, List.filled(60, 21.0)), (8, List.filled(60, 40.0))])
+  damaged[25] ^= 32  // Sensor 7's count is now 28.
+  stderr = "rejected 1.hub: its payload has 64 unused bytes before sensor 8's range\n"
+  with_batches([("1.hub", damaged)], () => {
+    expect run_command("in") == CommandResult { exit_code: 1, stdout: heading, stderr }
+  })
+}
+
 test "a batch that goes on after its last range isn't its hub's previous one" with scenarios {
   files: List<(Text, List<u8>)> = [
     ("1.hub", next_batch() + List.filled(20, u8(0))),
