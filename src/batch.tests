@@ -71,3 +71,21 @@ test "an accepted batch is refused with another appended, or with any other numb
     expect read_back(file) fails layout.Fault(_) | Undecodable(_)
   }
 }
+
+test "an accepted batch is refused if any one of its counts is lowered by six or more" (
+  span: Span,
+  more_spans: List<Span>,
+  first: u8,
+  padding: Padding,
+  further: u8,
+) {
+  file = sound_file([span] + more_spans, first, padding, [0])
+  for at, run in read_back(file).runs {
+    for lost in [6, 6 + Int(further)] {
+      count = u16.of(run.samples.size - lost) else continue
+      var damaged = copy file
+      damaged[24 + 12 * at..26 + 12 * at].copy_from(count.be_bytes())
+      expect read_back(damaged) fails layout.Fault(_)
+    }
+  }
+}

@@ -74,6 +74,19 @@ pub proof fn miscounting_is_noticed(entries: [Entry], payload_size: Size, fewer:
     and is_sound(entries[..fewer], payload_size + 12 * (entries.size - fewer)))
 }
 
+// Six or more of a sensor's samples can't be lost to a lowered count, wherever its range is.
+pub proof fn lowering_is_noticed(entries: [Entry], payload_size: Size, at: Size, count: u16) {
+  require at < entries.size and count <= entries[at].count - 6
+  claim not (is_sound(entries, payload_size)
+    and is_sound(with_count(entries, at, count), payload_size))
+}
+
+spec fn with_count(entries: [Entry], at: Size, count: u16) -> [Entry] {
+  require at < entries.size
+
+  entries[..at] + [Entry { ..entries[at], count }] + entries[at + 1..]
+}
+
 // Whether the header really has this fault, with the sensors and the numbers that it names.
 pub spec fn Fault.is_true_of(self, entries: [Entry], payload_size: Int) -> Bool {
   match self {
