@@ -27,6 +27,7 @@ and 03:27:47. To have only whole minutes, the owner would have to relax rule 4, 
 10. A printed time is never later than its sample was taken, and is always within the same minute.
 11. `--minutes` changes neither the batches that are listed, nor their reasons, nor the exit code.
 12. An entry whose name begins with a dot changes no series, and no other entry's fate.
+13. A sound batch is rejected if any one of its counts is lowered by six or more.
 
 ## Other rules
 - The byte layout is the one in README.md. It adds to SPEC.md a hub id in the header, and an interval
@@ -50,13 +51,14 @@ and 03:27:47. To have only whole minutes, the owner would have to relax rule 4, 
 - Sensor ids are building-wide: two hubs that report sensor 7 feed one series.
 - A base time equal to the previous batch's isn't "before" it.
 - A header that lists no sensors has a count of zero, and is rejected.
-- Ranges may touch, leave gaps, come in any order and start at an odd offset.
+- Ranges may touch, come in any order and start at an odd offset.
 - A NaN or an infinity is a sample like any other.
 - A batch with several faults is listed once, with the first that's found. Bytes after its last
   range are the reason only if it was read and decoded, and has no fault in its own counts, ranges,
-  intervals or list of sensors. They come before being repeated, a backward base time, and a time
+  intervals or list of sensors. A gap comes next, and the reason gives the first in the payload,
+  whatever the header's order. Both come before being repeated, a backward base time, and a time
   that's already in a series.
-- Bytes after the last range are counted from the file's size, so gigabytes of them take no longer
+- Unused bytes are counted from the header and the file's size, so gigabytes of them take no longer
   to reject than a few.
 - Every entry of the folder counts as a batch. A subfolder, a link or a pipe is listed as rejected,
   and isn't entered or followed. If its name begins with a dot, that's the reason.

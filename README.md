@@ -101,14 +101,15 @@ Without `--resends`, a batch is rejected whole if:
 - it can't be read, it changes while it's being read, or its header can't be decoded
 - a count is zero, a range runs past the payload, or two ranges overlap
 - its payload has 12 or more bytes after the range that ends last, whatever they hold
+- its payload has a gap: 12 or more unused bytes in a row, before its first range or between two
 - its base time is before that of the same hub's last accepted batch
 - it would give a sensor two samples for one time, by listing it twice, by an interval of zero, or
   by repeating a time that's already in its series
 
-Up to 11 bytes after the last range are padding, and gaps of any size may come before and between
-the ranges. So a sound batch is rejected if another is appended to it, or if its number of sensors is
-damaged. But a batch has no checksum, and **other damage, as to a sample or a sensor id, can pass
-unnoticed.**
+Up to 11 unused bytes in a row are padding, wherever they are, and separate runs of them aren't added
+together. So a sound batch is rejected if another is appended to it, if its number of sensors is
+damaged, or if a count is lowered by six or more. But a batch has no checksum, and **other damage, as
+to a sample or a sensor id, can pass unnoticed.**
 
 ## What's proved
 The proofs have these limits:
@@ -129,18 +130,21 @@ Which batches are accepted:
   no series and is listed once.
 - An entry whose name begins with a dot is never opened, and is rejected for its name. It changes no
   series, and no other entry's fate.
-- A batch that was read and decoded is rejected exactly when its counts, ranges, padding, base time
-  or samples break the rules above. It's repeated exactly when `--resends` is given, it has no fault
-  of its own, and all its samples are resent.
+- A batch that was read and decoded is rejected exactly when its counts, ranges, unused bytes, base
+  time or samples break the rules above. It's repeated exactly when `--resends` is given, it has no
+  fault of its own, and all its samples are resent.
 - A sound batch is rejected once 16 or more bytes are appended to it, as with a second batch, or once
   its number of sensors alone is changed. A batch that was already cut short isn't covered: what's
   appended to it can pass for its samples.
+- A sound batch is rejected once any one of its counts is lowered by six or more.
 - With `--resends`, a later copy of a batch changes no series, and is rejected only if the original
   was, so long as neither name begins with a dot.
 
 The reasons:
 - A reason is true of its file, with the sensors, sizes, times and values that it names. If the file
   couldn't be read or decoded, it's the reason that the system or the Go module gave.
+- A gap is the reason only if the header has no other fault and at most 11 bytes follow the last
+  range. It's the payload's first gap, and all of its bytes are counted.
 - If a batch conflicts with earlier ones, the reason is its backward base time if it has one, and
   otherwise its first conflicting sample. `see` names the hub's last accepted batch, or the first
   accepted batch with that sample.
@@ -171,8 +175,8 @@ just past the entries that it returned, and within the file. If not, the command
 **Only tested:**
 - That the Go module reads a header correctly. It's compared with a plain reading, on sound and
   damaged headers.
-- That it reads a header the same way after a batch is appended, after the number of sensors is
-  changed, and in a copy of the file. The rules above for those three cases rely on this, and each
+- That it reads a header the same way after a batch is appended, after the number of sensors or a
+  count is changed, and in a copy of the file. The rules above for those cases rely on this, and each
   case is tested on whole files.
 - That two runs, with and without `--minutes`, list the same lines and exit alike. The rules above
   for reasons, the total and exit codes are proved for both, by exact times.
@@ -180,7 +184,7 @@ just past the entries that it returned, and within the file. If not, the command
   names. The whole command, with its reasons, is compared with plain models, and every 16-bit float
   with Python's reading of it.
 - That no more of a file is read than its first 786 KB and its sensors' ranges.
-- That a change, or a range that can't be read, is the reason given even if bytes follow the last
-  range.
+- That a change, or a range that can't be read, is the reason given even if the payload has too
+  many unused bytes.
 - Wrong arguments, links and pipes in the folder, a full disk, and a reader that goes away.
 - How the command stops when the Go code goes wrong. test/faulty_decoder.py builds a faulty copy.

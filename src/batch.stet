@@ -89,8 +89,9 @@ pub fn Batch.read(file: io.File) -> Batch {
   // A change between the reads could have paired this header with another batch's payload.
   if file.stat() != stat { fail file.error(:changed) }
 
-  // This comes last, so that a file which can't be read, or has changed, is rejected for that.
+  // These come last, so that a file which can't be read, or has changed, is rejected for that.
   layout.check_end(header.entries, payload_size)
+  layout.check_gaps(header.entries, payload_size)
   Batch { hub: header.hub, base: header.base, runs }
 }
 

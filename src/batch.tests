@@ -36,7 +36,7 @@ test "a damaged batch is decoded or refused, without a panic" (position: u8, new
   expect new_byte is not none and batch.runs.sum(run => run.samples.size) <= 9
 }
 
-data Span { gap: u8, count: u8 }
+data Span { gap: Padding, count: u8 }
 type Padding = u8 where it <= 11
 
 // Lays out a range for each span, and lists them starting from any one. The payload's bytes repeat

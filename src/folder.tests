@@ -18,7 +18,12 @@ test "no more of a large file is read than a header, and the ranges that it list
     (encode(1, 60, [entry(7, 0, 0)], []), 0, 1),
     (encode(1, 60, [entry(7, 0, 1)], []), 1, 1),
     (encode(1, 60, [entry(7, 1_999_000, 1)], []), 1, 1),
-    (encode(1, 60, [entry(7, 1_999_998, 1)], []), 1, 0),
+    (encode(1, 60, [entry(7, 1_999_998, 1)], []), 1, 1),
+    (
+      encode(1, 60, List.filled_by(16, i => entry(u32(i), u32(125_000 * i), 62_500)), []),
+      1_000_000,
+      0,
+    ),
   )
 
   Fs.files["in/large"] = start + List.filled(2_000_000, u8(0))
@@ -35,14 +40,15 @@ fn rejections_when_call_fails(file: [u8], call: Int) -> List<Notice> {
   }
 }
 
-test "a batch that can't be read keeps that reason, whatever follows its last range" {
+test "a batch that can't be read keeps that reason, whatever precedes or follows its range" {
   sound = encode(1, 60, [entry(7, 0, 1)], [0, 0])
+  faulty = encode(1, 60, [entry(7, each(0, 12), 1)], List.filled(14, u8(0)))
   var failures = 0
   for call in 0..30 {
     expected = rejections_when_call_fails(sound, call) catch _ { continue }  // The folder failed.
     if expected.is_empty() { continue }
     failures += 1
-    expect rejections_when_call_fails(sound + List.filled(12, u8(0)), call) == expected
+    expect rejections_when_call_fails(faulty, call) == expected
   }
 
   // Two calls open it, one reads its header, and one reads its range.

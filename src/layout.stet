@@ -2,7 +2,10 @@
 import ./decoder { Entry }
 
 pub const sample_size = 2
-const max_padding = 11  // One less than an entry, so that a lost entry can't pass for padding.
+
+// The most unused bytes in a row, anywhere in a payload. It's one less than an entry or six
+// samples, so that losing those can't pass for padding.
+const max_padding = 11
 
 pub type Fault =
   | no_sensors
@@ -12,6 +15,7 @@ pub type Fault =
   | repeated_sensor(sensor: u32)
   | overlap(first: u32, second: u32)
   | trailing_bytes(count: Int)
+  | gap(count: Int, sensor: u32)
 
 Fault is Shown {
   fn text(self) -> Text {
@@ -24,6 +28,7 @@ Fault is Shown {
       :repeated_sensor(sensor) => "sensor {sensor} is listed twice"
       :overlap(first, second) => "the ranges of sensors {first} and {second} overlap"
       :trailing_bytes(count) => "its payload has {count} bytes after its last range"
+      :gap(count, sensor) => "its payload has {count} unused bytes before sensor {sensor}'s range"
     }
   }
 }
@@ -56,8 +61,23 @@ pub spec fn reaches_end(entries: [Entry], payload_size: Int) -> Bool {
   any entry in entries { payload_size - (entry.offset + 2 * entry.count) <= 11 }
 }
 
+// Of any 12 bytes in a row before the limit, at least one is in a range.
+pub spec fn has_no_gap(entries: [Entry], limit: Int) -> Bool {
+  every start: Int {
+    if 0 <= start and start + 12 <= limit { is_any_used(entries, start, start + 12) }
+  }
+}
+
+spec fn is_any_used(entries: [Entry], start: Int, end: Int) -> Bool {
+  any entry in entries {
+    entry.offset < end and start < entry.offset + 2 * entry.count
+  }
+}
+
 pub spec fn is_sound(entries: [Entry], payload_size: Int) -> Bool {
-  is_possible(entries, payload_size) and reaches_end(entries, payload_size)
+  is_possible(entries, payload_size)
+    and reaches_end(entries, payload_size)
+    and has_no_gap(entries, payload_size)
 }
 
 // No batch can hide behind another, since even its prefix is 16 bytes.
@@ -79,6 +99,12 @@ pub proof fn lowering_is_noticed(entries: [Entry], payload_size: Size, at: Size,
   require at < entries.size and count <= entries[at].count - 6
   claim not (is_sound(entries, payload_size)
     and is_sound(with_count(entries, at, count), payload_size))
+
+  // The range's last 12 bytes are left unused.
+  spec end = entries[at].offset + 2 * entries[at].count
+  prove if is_sound(entries, payload_size) {
+    not is_any_used(with_count(entries, at, count), end - 12, end)
+  }
 }
 
 spec fn with_count(entries: [Entry], at: Size, count: u16) -> [Entry] {
@@ -105,7 +131,19 @@ pub spec fn Fault.is_true_of(self, entries: [Entry], payload_size: Int) -> Bool 
     :trailing_bytes(count) => is_possible(entries, payload_size)  // Any other fault comes first.
       and count >= 12
       and is_last_end(payload_size - count, entries)
+    :gap(count, sensor) => is_possible(entries, payload_size)
+      and reaches_end(entries, payload_size)  // Trailing bytes come first too.
+      and count >= 12
+      and any entry in entries {
+        entry.sensor == sensor and is_first_gap(entry.offset - count, entry.offset, entries)
+      }
   }
+}
+
+spec fn is_first_gap(start: Int, end: Int, entries: [Entry]) -> Bool {
+  (start == 0 or any entry in entries { entry.offset + 2 * entry.count == start })
+    and not is_any_used(entries, start, end)
+    and has_no_gap(entries, start)
 }
 
 spec fn is_last_end(end: Int, entries: [Entry]) -> Bool {
@@ -195,6 +233,31 @@ pub fn check_end(entries: [Entry], payload_size: Size) {
   last = entries.max_by(entry => range_end(entry)) else panic("a possible header lists a sensor")
   trailing = payload_size - range_end(last)
   if trailing > max_padding { fail Fault.trailing_bytes(trailing) }
+}
+
+pub fn check_gaps(entries: [Entry], payload_size: Size) {
+  proved require is_possible(entries, payload_size) and reaches_end(entries, payload_size)
+  claim succeeds == has_no_gap(entries, payload_size)
+  claim if fails fault { fault.is_true_of(entries, payload_size) }
+
+  var end = 0
+  in_order = entries.sorted_by(entry => entry.offset)
+  prove are_apart(in_order)
+  for at, entry in in_order {
+    invariant end == if at == 0 { 0 } else { range_end(in_order[at - 1]) }
+    invariant every i in 0..at { range_end(in_order[i]) <= end }
+    invariant has_no_gap(entries, end)
+
+    unused = entry.offset - end
+    prove unused >= 0
+    prove not is_any_used(entries, end, entry.offset)
+    if unused > max_padding {
+      prove is_first_gap(end, entry.offset, entries)
+      fail Fault.gap(unused, entry.sensor)
+    }
+
+    end = range_end(entry)
+  }
 }
 
 fn range_end(entry: Entry) -> Int { Int(entry.offset) + sample_size * Int(entry.count) }

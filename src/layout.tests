@@ -22,6 +22,17 @@ test "padding is counted from the range that ends last, wherever it's listed" {
   expect check_end(entries, 1 << 40) fails :trailing_bytes(count) and count == (1 << 40) - 104
 }
 
+test "the gap that's given is the payload's first of 12 bytes, wherever it's listed" {
+  ranges = [entry(1, 11, 1), entry(2, 25, 1), entry(3, 100, 1)]
+  order = each([0, 1, 2], [2, 1, 0], [2, 0, 1])
+  expect check_gaps(order.map(at => ranges[at]), 102) fails :gap(12, 2)
+}
+
+test "a gap before the first range counts, and smaller gaps aren't added together" {
+  expect check_gaps([entry(1, 12, 1)], 14) fails :gap(12, 1)
+  check_gaps([entry(1, 11, 1), entry(2, 24, 1), entry(3, 37, 1)], 50)
+}
+
 test "a lone sample needs no interval" { check([entry(1, 0, 1, interval: 0)], 2) }
 
 test "the end of a range doesn't wrap around" {

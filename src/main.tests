@@ -119,13 +119,58 @@ test "11 bytes after the last range are padding, and 12 aren't, even as zeros" w
   })
 }
 
-test "longer gaps may come before and between the ranges" with scenarios {
+test "of two long gaps, the reason gives the first in the payload" with scenarios {
   payload =
     concat(["x".repeat(16), [0x4d, 0x40, 0x4d, 0x60], "y".repeat(20), [0x51, 0, 0x51, 0x40]])
   file = encode(1, 1_799_292_420, [entry(8, 40, 2), entry(7, 16, 2)], payload)
+  stderr = "rejected 1.hub: its payload has 16 unused bytes before sensor 7's range\n"
   with_batches([("1.hub", file)], () => {
-    expect run_command("in") == CommandResult { stdout: sound_output }
+    expect run_command("in") == CommandResult { exit_code: 1, stdout: heading, stderr }
   })
+}
+
+test "a batch with a gap of 12 bytes isn't its hub's previous one" with scenarios {
+  payload = concat(["M\0".repeat(8), [0x51, 0]])
+  files: List<(Text, List<u8>)> = [
+    ("1.hub", encode(1, 1_799_292_480, [entry(7, 0, 2), entry(8, 16, 1)], payload)),
+    ("2.hub", encode_runs(1, 1_799_292_420, [(7, [21.0]), (8, [40.0])])),
+  ]
+  stdout = output_of([(7, 27, "21"), (8, 27, "40")])
+  stderr = "rejected 1.hub: its payload has 12 unused bytes before sensor 8's range\n"
+  with_batches(files, () => {
+    expect run_command("in") == CommandResult { exit_code: 1, stdout, stderr }
+  })
+}
+
+test "gaps of 11 bytes pass, and trailing bytes are the reason before a gap" with scenarios {
+  padded = concat(["x".repeat(11), [0x4d, 0x40], "y".repeat(11), [0x51, 0], "z".repeat(11)])
+  overlong = concat(["x".repeat(20), [0x4e, 0], "z".repeat(13)])
+  files: List<(Text, List<u8>)> = [
+    ("1.hub", encode(1, 1_799_292_420, [entry(8, 24, 1), entry(7, 11, 1)], padded)),
+    ("2.hub", encode(1, 1_799_292_480, [entry(7, 20, 1)], overlong)),
+  ]
+  stdout = output_of([(7, 27, "21"), (8, 27, "40")])
+  stderr = "rejected 2.hub: its payload has 13 bytes after its last range\n"
+  with_batches(files, () => {
+    expect run_command("in") == CommandResult { exit_code: 1, stdout, stderr }
+  })
+}
+
+test "a gap is the reason before being repeated, backward or different" with scenarios {
+  entries = [entry(7, 0, 1), entry(8, 15, 1)]
+  resent = concat([[0x4d, 0x40], [0; 13], [0x51, 0]])
+  files: List<(Text, List<u8>)> = [
+    ("1.hub", encode_runs(1, 1_799_292_420, [(7, [21.0]), (8, [40.0])])),
+    ("2.hub", encode(1, 1_799_292_420, entries, resent)),
+    ("3.hub", encode(1, 1_799_292_360, entries, resent)),
+    ("4.hub", encode(1, 1_799_292_420, entries, [0; 17])),
+  ]
+  expect_with_resends(files, 1, output_of([(7, 27, "21"), (8, 27, "40")]), [
+    "rejected 2.hub: its payload has 13 unused bytes before sensor 8's range",
+    "rejected 3.hub: its payload has 13 unused bytes before sensor 8's range",
+    "rejected 4.hub: its payload has 13 unused bytes before sensor 8's range",
+    "total: 1 accepted, 0 repeated, 3 rejected; 2 new, 0 resent",
+  ])
 }
 
 test "a batch with a lowered count is rejected, though its range isn't the last" with scenarios {
@@ -574,14 +619,17 @@ test "a batch that's rewritten as it's read isn't mixed with its new bytes" with
   )
 }
 
-test "a rewrite is noticed in a batch with one sensor, whatever follows its range" with scenarios {
-  (trailing, old_result) = each(
-    (0, accepted_as("7,1970-01-01T00:00:00Z,1\n")),
-    (12, rejected_for("its payload has 12 bytes after its last range")),
+test "a rewrite is noticed in a batch with one sensor, whatever surrounds its range"
+    with scenarios {
+  (leading, trailing, old_result) = each(
+    (0, 0, accepted_as("7,1970-01-01T00:00:00Z,1\n")),
+    (0, 12, rejected_for("its payload has 12 bytes after its last range")),
+    (12, 0, rejected_for("its payload has 12 unused bytes before sensor 7's range")),
   )
 
+  payload = concat([List.filled(leading, u8(0)), [0x3c, 0], List.filled(trailing, u8(0))])
   expect_change_is_noticed(
-    encode_runs(1, 0, [(7, [1.0])]) + List.filled(trailing, u8(0)),
+    encode(1, 0, [entry(7, u32(leading), 1)], payload),
     old_result,
     accepted_as("7,1970-01-01T00:00:01Z,3\n"),
     () => write_file("in/a", encode_runs(1, 1, [(7, [3.0])])),
@@ -619,11 +667,18 @@ test "a reader that goes away ends the command with 141" with scenarios {
 // small, so that hubs, sensors, ranges and times often meet.
 type Few = u8 where it <= 2
 type Several = u8 where it <= 9
-data Listing { sensor: Few, offset: Several, count: Few, interval: Few }
+data Listing { sensor: Few, offset: Several, is_far: Bool, count: Few, interval: Few }
 data Upload { hub: Few, base: Several, first: Listing, second: Listing?, extra_bytes: Several? }
 data Row { sensor: u32, time: Int, bits: u16, file: Text }
 
-fn Upload.payload_size(self) -> Int { 12 + Int(@extra_bytes else 0) }
+fn Listing.start(self) -> u32 {
+  @offset + if @is_far { 10 } else { 0 }
+}
+
+fn Upload.payload_size(self) -> Int {
+  is_long = @first.is_far or @second?.is_far == true
+  Int(@extra_bytes else 0) + if is_long { 22 } else { 12 }
+}
 
 // Returns none if the header is impossible, whatever came before it.
 fn model_rows(file: Str, base: Int, entries: [Entry], payload: [u8]) -> List<Row>? {
@@ -651,6 +706,24 @@ fn model_trailing(entries: [Entry], payload_size: Int) -> Int {
   }
 
   payload_size
+}
+
+// Goes through the payload a byte at a time, until a range follows 12 or more unused ones.
+fn model_gap(entries: [Entry], payload_size: Int) -> Text? {
+  var unused = 0
+  for at in 0..payload_size {
+    if entries.first_where(it => it.offset <= at < it.offset + 2 * it.count) is some(owner) {
+      if unused >= 12 {
+        return "its payload has {unused} unused bytes before sensor {owner.sensor}'s range"
+      }
+
+      unused = 0
+    } else {
+      unused += 1
+    }
+  }
+
+  none
 }
 
 fn has_clash(rows: [Row]) -> Bool {
@@ -729,7 +802,7 @@ test "the command agrees with a plain model" (uploads: List<Upload>) with scenar
   for number, upload in uploads {
     name = number.zero_pad(6)
     listings = [some(upload.first), upload.second].filter_map(listing => listing)
-    entries = listings.map(it => entry(it.sensor, it.offset, it.count, it.interval))
+    entries = listings.map(it => entry(it.sensor, it.start(), it.count, it.interval))
     payload =
       List.filled_by(upload.payload_size(), i => u8.wrap(number * upload.payload_size() + i))
     files.push((name, encode(upload.hub, upload.base, entries, payload)))
@@ -740,6 +813,10 @@ test "the command agrees with a plain model" (uploads: List<Upload>) with scenar
     trailing = model_trailing(entries, payload.size)
     if offered is some(own) and not has_clash(own) and trailing >= 12 {
       rejected.push((name, ["its payload has {trailing} bytes after its last range"]))
+    } else if offered is some(own)
+        and not has_clash(own)
+        and model_gap(entries, payload.size) is some(reason) {
+      rejected.push((name, [reason]))
     } else if offered is some(added) and not is_backward and not has_clash(rows + added) {
       rows += added
       accepted.push((name, upload))

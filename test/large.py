@@ -45,8 +45,17 @@ def the_longest_header_is_checked():
     entries = [(sensor, 2 * (MOST - 1 - sensor), 1, 1) for sensor in range(MOST)]
     overlapping = entries[:-1] + [(MOST - 1, 2 * MOST - 1, 1, 1)]
     payload = halves(1) * (MOST + 1)
-    rows, rejected = merge("wide", [encode(1, 5, overlapping, payload), encode(1, 5, entries, payload)])
-    assert rejected == ["rejected 000000: the ranges of sensors 0 and 65534 overlap"]
+    with_gap = [(0, 2 * (MOST + 5), 1, 1)] + entries[1:]
+    batches = [
+        encode(1, 5, overlapping, payload),
+        encode(1, 5, with_gap, payload + bytes(10)),
+        encode(1, 5, entries, payload),
+    ]
+    rows, rejected = merge("wide", batches)
+    assert rejected == [
+        "rejected 000000: the ranges of sensors 0 and 65534 overlap",
+        "rejected 000001: its payload has 12 unused bytes before sensor 0's range",
+    ]
     assert rows == [(sensor, 5, 1) for sensor in range(MOST)]
 
 
@@ -128,14 +137,15 @@ def a_month_is_printed_on_whole_minutes():
     assert (running.returncode, rows, whole) == (0, 21_600_000, 21_600_000)
 
 
-def the_farthest_range_is_read():
+def the_farthest_range_is_rejected_for_its_gap():
     Path("far").mkdir()
     with open("far/0", "wb") as sparse:
         sparse.write(encode(1, MIDNIGHT, [(7, 0xFFFFFFFF, 1, 0)], b""))
         sparse.seek(0xFFFFFFFF, os.SEEK_CUR)
         sparse.write(halves(21.5))
-    done = subprocess.run([os.environ["PROGRAM"], "far"], capture_output=True, text=True, check=True)
-    assert done.stdout == "sensor,time,value\n7,2027-01-07T00:00:00Z,21.5\n"
+    done = subprocess.run([os.environ["PROGRAM"], "far"], capture_output=True, text=True, timeout=20)
+    assert (done.returncode, done.stdout) == (1, "sensor,time,value\n"), done
+    assert done.stderr == "rejected 0: its payload has 4294967295 unused bytes before sensor 7's range\n"
 
 
 def a_batch_with_a_terabyte_after_it_is_rejected_at_once():
@@ -166,7 +176,7 @@ the_longest_runs_are_rounded_at_the_earliest_and_latest_times()
 the_longest_runs_are_resent_repeated_and_found_to_differ()
 a_month_of_overlapping_batches_is_merged()
 a_month_is_printed_on_whole_minutes()
-the_farthest_range_is_read()
+the_farthest_range_is_rejected_for_its_gap()
 a_batch_with_a_terabyte_after_it_is_rejected_at_once()
 if os.path.exists("/dev/full"):
     a_full_disk_is_reported_however_much_output_is_lost()
