@@ -400,6 +400,23 @@ test "dot names are listed in name order, and only a leading dot counts" with sc
   })
 }
 
+test "two hubs that use one sensor id still feed one series, but a line says so" with scenarios {
+  files: List<(Text, List<u8>)> = [
+    ("1.hub", encode_runs(1, 1_799_292_437, [(1, [21.0, 21.0])])),
+    ("2.hub", encode_runs(2, 1_799_292_463, [(1, [40.0, 40.0])])),
+  ]
+  stdout = """
+    sensor,time,value
+    1,2027-01-07T03:27:17Z,21
+    1,2027-01-07T03:27:43Z,40
+    1,2027-01-07T03:28:17Z,21
+    1,2027-01-07T03:28:43Z,40
+
+    """
+  stderr = "shared sensor 1: hub 1 in 1.hub, hub 2 in 2.hub\n"
+  with_batches(files, () => { expect run_command("in") == CommandResult { stdout, stderr } })
+}
+
 test "--minutes lines up two hubs that sample at different seconds" with scenarios {
   files: List<(Text, List<u8>)> = [
     ("1.hub", encode_runs(1, 1_799_292_437, [(7, [21.5, 21.0])])),
