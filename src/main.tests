@@ -758,6 +758,21 @@ fn model_csv(rows: [Row]) -> Text {
   stdout
 }
 
+// One sensor in the header of an accepted batch.
+data Mention { sensor: u32, hub: u32, file: Text }
+
+fn model_shared(mentions: [Mention]) -> Text {
+  var stderr = ""
+  for sensor in Set.of(mentions.map(it => it.sensor)).keys().sorted() {
+    own = mentions.filter(it => it.sensor == sensor)
+    other = own.first_where(it => it.hub != own[0].hub) else continue
+    stderr += "shared sensor {sensor}: hub {own[0].hub} in {own[0].file}, "
+      + "hub {other.hub} in {other.file}\n"
+  }
+
+  stderr
+}
+
 // The two functions below list every reason that's true, since the command may give any of them.
 fn header_reasons(entries: [Entry], payload_size: Int) -> List<Text> {
   var reasons = List<Text>()
@@ -815,7 +830,7 @@ fn conflict_reasons(
 
 test "the command agrees with a plain model" (uploads: List<Upload>) with scenarios {
   var files = List<(Text, List<u8>)>(), rejected = List<(Text, List<Text>)>()
-  var accepted = List<(Text, Upload)>(), rows = List<Row>()
+  var accepted = List<(Text, Upload)>(), rows = List<Row>(), mentions = List<Mention>()
   for number, upload in uploads {
     name = number.zero_pad(6)
     listings = [some(upload.first), upload.second].filter_map(listing => listing)
@@ -837,6 +852,7 @@ test "the command agrees with a plain model" (uploads: List<Upload>) with scenar
     } else if offered is some(added) and not is_backward and not has_clash(rows + added) {
       rows += added
       accepted.push((name, upload))
+      mentions += entries.map(it => Mention { sensor: it.sensor, hub: upload.hub, file: name })
     } else {
       conflicts = conflict_reasons(upload, offered else [], accepted, rows)
       rejected.push((name, header_reasons(entries, payload.size) + conflicts))
@@ -847,7 +863,7 @@ test "the command agrees with a plain model" (uploads: List<Upload>) with scenar
     outcome = run_command("in")
     expect outcome.stdout == model_csv(rows)
     lines = outcome.stderr.lines()
-    expect lines.size == rejected.size
+    expect lines.size >= rejected.size and lines[rejected.size..] == model_shared(mentions).lines()
     for at, (name, reasons) in rejected {
       expect reasons.map(reason => "rejected {name}: {reason}").has(lines[at])
     }
@@ -921,7 +937,7 @@ fn model_refusal(sending: Sending, previous: (Text, u8)?, rows: [Row], resends: 
 }
 
 fn model_result(sendings: [Sending], resends: Bool) -> CommandResult {
-  var rows = List<Row>(), previous = Map<u8, (Text, u8)>(), stderr = ""
+  var rows = List<Row>(), previous = Map<u8, (Text, u8)>(), mentions = List<Mention>(), stderr = ""
   var accepted = 0, repeated = 0, rejected = 0, new = 0, resent = 0
   for number, sending in sendings {
     name = number.zero_pad(6)
@@ -938,12 +954,15 @@ fn model_result(sendings: [Sending], resends: Bool) -> CommandResult {
       added = sent.filter(row => find_row(rows, row) is none)
       rows += added
       previous[sending.hub] = (name, sending.base)
+      mentions += sending.parts()
+        .map(it => Mention { sensor: it.sensor, hub: sending.hub, file: name })
       accepted += 1
       new += added.size
       resent += matching
     }
   }
 
+  stderr += model_shared(mentions)
   if resends {
     stderr += "total: {accepted} accepted, {repeated} repeated, {rejected} rejected; "
       + "{new} new, {resent} resent\n"
