@@ -28,6 +28,8 @@ and 03:27:47. To have only whole minutes, the owner would have to relax rule 4, 
 11. `--minutes` changes neither the batches that are listed, nor their reasons, nor the exit code.
 12. An entry whose name begins with a dot changes no series, and no other entry's fate.
 13. A sound batch is rejected if any one of its counts is lowered by six or more.
+14. A sensor has exactly one "shared" line if accepted batches of several hubs list it, and otherwise
+    none.
 
 ## Other rules
 - The byte layout is the one in README.md. It adds to SPEC.md a hub id in the header, and an interval
@@ -48,7 +50,6 @@ and 03:27:47. To have only whole minutes, the owner would have to relax rule 4, 
   at its earliest such time.
 - With `--minutes`, a sensor's first sample in a minute is the one that was taken first, whichever
   batch or hub sent it. Nothing on standard error says that a later one kept its seconds.
-- Sensor ids are building-wide: two hubs that report sensor 7 feed one series.
 - A base time equal to the previous batch's isn't "before" it.
 - A header that lists no sensors has a count of zero, and is rejected.
 - Ranges may touch, come in any order and start at an odd offset.
@@ -64,8 +65,8 @@ and 03:27:47. To have only whole minutes, the owner would have to relax rule 4, 
   and isn't entered or followed. If its name begins with a dot, that's the reason.
 - A rejected file's name is quoted and escaped unless it's a plain word. One with about 250 bytes
   that aren't UTF-8 is cut short, so two such names may look alike.
-- If a rejection, a repeated batch's line or the total can't be written, the series are still
-  printed, and only exit code 3 says so.
+- If the line for a rejection, a repeated batch, a shared sensor or the total can't be written, the
+  series are still printed, and only exit code 3 says so.
 - A run can accept 2^30 batches, about a billion, and stops with a panic after that. Their names alone
   would take tens of gigabytes of memory.
 - A value is printed as the 32-bit float that equals it, as in `0.099975586`, `5.9604645e-8`, `-0`,

@@ -26,6 +26,16 @@ Rejected batches go to standard error:
 A reason that depends on an earlier batch names its file: the hub's previous batch, or the one that
 first put a sample in its series.
 
+Sensor ids are building-wide, since a hub may be replaced, so two hubs that report sensor 7 feed one
+series. In case that's a mistake, the listed batches are followed by a line for each such sensor, in
+order of id:
+
+    shared sensor 7: hub 1 in 0001.hub, hub 2 in 0002.hub
+
+It names the first accepted batch that lists the sensor, and the first from another hub that does,
+even if that sensor's samples in it were all resent. Rejected and repeated batches don't count. These
+lines come under every option, and don't make the exit code 1.
+
 It exits with 0 if no batch was rejected, 1 if any was, 2 for a wrong argument or a folder that
 can't be read, and 3 if output was lost. If the reader of the series goes away, as with `| head`, it
 ends quietly with 141. Keep the folder main.foreign beside the program, or it exits with 2. If the
@@ -82,6 +92,7 @@ A batch with a fault of its own is still rejected. Any other takes the first of 
 After the example's two rejections, standard error now has:
 
     repeated 0005.hub: 3 resent
+    shared sensor 7: hub 1 in 0001.hub, hub 2 in 0002.hub
     total: 2 accepted, 1 repeated, 2 rejected; 4 new, 3 resent
 
 The total's first three numbers count the folder's entries, and the last two count the samples of

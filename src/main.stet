@@ -1,13 +1,13 @@
 // hubmerge [--resends] [--minutes] FOLDER
 //
 // Prints the samples of a folder's batches as one series for each sensor, and lists the rejected
-// and repeated batches on standard error.
+// and repeated batches, and the sensors that hubs share, on standard error.
 import cli
 import io
 import unix { Stderr }
 import ./csv_output
 import ./folder { Notice, Outcome, Total, merge_folder }
-import ./merge { Merged }
+import ./merge { Merged, Shared }
 
 // Merges a folder of hub batches into one time series for each sensor.
 data Options {
@@ -99,6 +99,10 @@ fn list(outcome: Outcome, with_total: Bool) -> Bool {
     if not write_line(notice_line(notice)) { return false }
   }
 
+  for it in outcome.merged.shared_sensors() {
+    if not write_line(shared_line(it)) { return false }
+  }
+
   not with_total or write_line(total_line(outcome.total()))
 }
 
@@ -109,6 +113,11 @@ fn notice_line(notice: Notice) -> LogLine {
     :repeated(name, resent) => "repeated {name}: {resent} resent"
     :rejected(name, reason) => "rejected {name}: {reason}"
   }
+}
+
+fn shared_line(it: Shared) -> LogLine {
+  Shared { sensor, first, other } = it
+  "shared sensor {sensor}: hub {first.hub} in {first.name}, hub {other.hub} in {other.name}"
 }
 
 fn total_line(total: Total) -> LogLine {

@@ -30,7 +30,8 @@ test "batches are merged into one series for each sensor" with scenarios {
     10,2027-01-07T00:01:00Z,21.75
 
     """
-  with_batches(files, () => { expect run_command("in") == CommandResult { stdout } })
+  stderr = "shared sensor 10: hub 1 in a, hub 2 in b\n"
+  with_batches(files, () => { expect run_command("in") == CommandResult { stdout, stderr } })
 }
 
 test "each rejected batch is listed with its reason, and gives no samples" with scenarios {
@@ -295,6 +296,7 @@ test "a sample that differs rejects its batch, and names the file that first sen
   ]
   expect_with_resends(files, 1, output_of([(7, 27, "21"), (7, 28, "21.5"), (7, 29, "24")]), [
     "rejected 3.hub: sensor 7 has 25 at 2027-01-07T03:28:00Z, but its series has 21.5; see 1.hub",
+    "shared sensor 7: hub 1 in 1.hub, hub 2 in 2.hub",
     "total: 2 accepted, 0 repeated, 1 rejected; 3 new, 1 resent",
   ])
 }
@@ -417,6 +419,42 @@ test "two hubs that use one sensor id still feed one series, but a line says so"
   with_batches(files, () => { expect run_command("in") == CommandResult { stdout, stderr } })
 }
 
+test "a shared sensor's line names only accepted batches, even if its samples were resent"
+    with scenarios {
+  files: List<(Text, List<u8>)> = [
+    ("1.hub", encode_runs(5, 1_799_292_420, [(7, [21.0])])),
+    ("2.hub", encode_runs(5, 1_799_292_480, [(7, [21.5])])),
+    ("3.hub", encode_runs(2, 1_799_292_420, [(7, [21.0])])),
+    ("4.hub", encode_runs(3, 1_799_292_420, [(7, [25.0])])),
+    ("5 b.hub", encode_runs(4, 1_799_292_480, [(7, [21.5]), (8, [40.0])])),
+    ("6.hub", encode_runs(1, 1_799_292_540, [(7, [24.0])])),
+  ]
+  stdout = output_of([(7, 27, "21"), (7, 28, "21.5"), (7, 29, "24"), (8, 28, "40")])
+  expect_with_resends(files, 1, stdout, [
+    "repeated 3.hub: 1 resent",
+    "rejected 4.hub: sensor 7 has 25 at 2027-01-07T03:27:00Z, but its series has 21; see 1.hub",
+    "shared sensor 7: hub 5 in 1.hub, hub 4 in \"5 b.hub\"",
+    "total: 4 accepted, 1 repeated, 1 rejected; 4 new, 2 resent",
+  ])
+}
+
+test "shared sensors go by id, whatever the headers' order, and with --minutes too" with scenarios {
+  runs: List<(u32, List<F32>)> = [(7, [21.0]), (8, [40.0])]
+  files: List<(Text, List<u8>)> = [
+    ("1.hub", encode_runs(1, 1_799_292_437, each(runs, runs.reversed()))),
+    ("2.hub", encode_runs(2, 1_799_292_523, [(8, [41.0]), (7, [21.5])])),
+  ]
+  stdout = output_of([(7, 27, "21"), (7, 28, "21.5"), (8, 27, "40"), (8, 28, "41")])
+  stderr = """
+    shared sensor 7: hub 1 in 1.hub, hub 2 in 2.hub
+    shared sensor 8: hub 1 in 1.hub, hub 2 in 2.hub
+
+    """
+  with_batches(files, () => {
+    expect run_command("--minutes in") == CommandResult { stdout, stderr }
+  })
+}
+
 test "--minutes lines up two hubs that sample at different seconds" with scenarios {
   files: List<(Text, List<u8>)> = [
     ("1.hub", encode_runs(1, 1_799_292_437, [(7, [21.5, 21.0])])),
@@ -517,8 +555,9 @@ test "with --minutes, a sensor's later samples in a minute keep their seconds" w
     9,2027-01-07T03:27:02Z,1
 
     """
+  stderr = "shared sensor 8: hub 2 in 2.hub, hub 4 in 4.hub\n"
   with_batches(files, () => {
-    expect run_command("--minutes in") == CommandResult { stdout }
+    expect run_command("--minutes in") == CommandResult { stdout, stderr }
   })
 }
 
@@ -544,6 +583,7 @@ test "the earlier file's name is written just as a rejected file's is" with scen
   files: List<(Text, List<u8>)> = [
     ("2", encode_runs(1, 0, [(8, [1.0])])),
     ("3", encode_runs(2, 1, [(7, [1.0])])),
+    ("4", encode_runs(2, 2, [(7, [1.0])])),
   ]
   with_batches(files, () => {
     write_file("in/{name}", "")
@@ -555,6 +595,7 @@ test "the earlier file's name is written just as a rejected file's is" with scen
       "rejected 2: its base time, 1970-01-01T00:00:00Z, is before hub 1's previous batch "
         + "(1970-01-01T00:00:01Z); see {written}",
       "rejected 3: sensor 7 already has a sample at 1970-01-01T00:00:01Z; see {written}",
+      "shared sensor 7: hub 1 in {written}, hub 2 in 4",
     ]
   })
 }

@@ -7,10 +7,15 @@ import ./series { Held, Series, Source }
 pub data Accepted { name: Text, batch: Batch }
 data Previous { base: u32, source: Source }
 
+// The first accepted batch that lists a sensor, and the first from another hub that does.
+data Senders { first: Sender, other: Sender? }
+data Sender { hub: u32, source: Source }
+
 pub type Merged {
   pub readonly allows_resends: Bool,
   pub readonly series: Map<u32, Series>,  // by sensor
   previous: Map<u32, Previous>,           // by hub
+  senders: Map<u32, Senders>,             // by sensor
   names: List<Text>,                      // by source
   pub readonly accepted: ProofOnly<List<Accepted>>,
 }
@@ -205,7 +210,14 @@ pub fn Merged.new(allows_resends: Bool) -> Merged {
   claim result.series.is_empty() and result.previous.is_empty() and result.accepted.size == 0
   claim result.allows_resends == allows_resends
 
-  Merged { allows_resends, series: Map(), previous: Map(), names: [], accepted: proof_only([]) }
+  Merged {
+    allows_resends,
+    series: Map(),
+    previous: Map(),
+    senders: Map(),
+    names: [],
+    accepted: proof_only([]),
+  }
 }
 
 pub fn Merged.batch_count(self) -> Int {
@@ -224,6 +236,25 @@ pub fn Merged.sample_count(self) -> Int {
   var count = 0
   for _, series in @series { count += series.size() }
   count
+}
+
+// A sensor that's listed in accepted batches of more than one hub.
+pub data Shared { sensor: u32, first: Origin, other: Origin }
+pub data Origin { hub: u32, name: Text }
+
+pub fn Merged.shared_sensors(self) -> List<Shared> {
+  var found = List<Shared>()
+  for sensor, senders in @senders {
+    other = senders.other else continue
+    found.push(Shared { sensor, first: @origin(senders.first), other: @origin(other) })
+  }
+
+  found.sort_by(it => it.sensor)
+  found
+}
+
+fn Merged.origin(self, sender: Sender) -> Origin {
+  Origin { hub: sender.hub, name: @names[sender.source] }
 }
 
 pub type Added = accepted | repeated
@@ -268,6 +299,7 @@ pub fn Merged.add(edit self, name: Str, batch: Batch) -> Added {
   @check(batch)
   source = Source.of(@names.size) else panic("a billion batches don't fit in memory")
   add_runs(edit @series, batch, source)
+  add_senders(edit @senders, batch, source)
   @previous[batch.hub] = Previous { base: batch.base, source }
   @names.push(name)
   @accepted = proof_only(@accepted + [Accepted { name, batch }])
@@ -375,6 +407,15 @@ fn add_runs(edit series: Map<u32, Series>, batch: Batch, source: Source) {
     }
 
     series.get_or_insert(run.sensor, Series.new()).add(run, source)
+  }
+}
+
+// The series can't tell this, since a resent sample keeps its first source.
+fn add_senders(edit senders: Map<u32, Senders>, batch: Batch, source: Source) {
+  sender = Sender { hub: batch.hub, source }
+  for run in batch.runs {
+    edit known = senders.get_or_insert(run.sensor, Senders { first: sender, other: none })
+    if known.other is none and known.first.hub != batch.hub { known.other = sender }
   }
 }
 

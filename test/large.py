@@ -15,13 +15,13 @@ MOST = 0xFFFF  # The most sensors in a header, and the most samples for each.
 
 
 def merge(name, batches, *options):
-    """Returns the output as (sensor, time, value) rows, and the lines that list rejections."""
+    """Returns the output as (sensor, time, value) rows, and the lines of standard error."""
     folder = Path(name)
     folder.mkdir()
     for number, batch in enumerate(batches):
         (folder / f"{number:06}").write_bytes(batch)
     done = subprocess.run([os.environ["PROGRAM"], *options, folder], capture_output=True, text=True)
-    assert done.returncode == (1 if done.stderr else 0), (done.returncode, done.stderr)
+    assert done.returncode == (1 if "rejected " in done.stderr else 0), (done.returncode, done.stderr)
     rows = []
     for line in done.stdout.splitlines()[1:]:
         sensor, time, value = line.split(",")
@@ -59,6 +59,13 @@ def the_longest_header_is_checked():
     assert rows == [(sensor, 5, 1) for sensor in range(MOST)]
 
 
+def every_sensor_of_the_longest_header_is_shared():
+    entries = [(MOST - 1 - at, 2 * at, 1, 1) for at in range(MOST)]
+    rows, listed = merge("shared", [encode(hub, hub, entries, halves(hub) * MOST) for hub in (3, 2, 1)])
+    assert listed == [f"shared sensor {s}: hub 3 in 000000, hub 2 in 000001" for s in range(MOST)]
+    assert rows == [(sensor, hub, hub) for sensor in range(MOST) for hub in (1, 2, 3)]
+
+
 def a_second_hub_interleaves_with_all_of_the_first():
     hours, sensors = 1000, range(8)
     entries = [(sensor, 120 * sensor, 60, 60) for sensor in sensors]
@@ -67,8 +74,8 @@ def a_second_hub_interleaves_with_all_of_the_first():
         for hub in (1, 0)
         for hour in range(hours)
     ]
-    rows, rejected = merge("long", batches)
-    assert rejected == []
+    rows, listed = merge("long", batches)
+    assert listed == [f"shared sensor {s}: hub 1 in 000000, hub 0 in 001000" for s in sensors]
     assert rows == [(s, MIDNIGHT + 30 * i, i % 2) for s in sensors for i in range(120 * hours)]
 
 
@@ -102,6 +109,7 @@ def the_longest_runs_are_resent_repeated_and_found_to_differ():
     assert done.stderr.splitlines() == [
         "repeated 2: 65535 resent",
         f"rejected 3: sensor 1 has 1 at {last_time}, but its series has NaN; see 1",
+        "shared sensor 1: hub 1 in 0, hub 2 in 1",
         "total: 2 accepted, 1 repeated, 1 rejected; 65535 new, 131069 resent",
     ]
 
@@ -171,6 +179,7 @@ def a_full_disk_is_reported_however_much_output_is_lost():
 
 every_half_float_reads_back_at_the_latest_times()
 the_longest_header_is_checked()
+every_sensor_of_the_longest_header_is_shared()
 a_second_hub_interleaves_with_all_of_the_first()
 the_longest_runs_are_rounded_at_the_earliest_and_latest_times()
 the_longest_runs_are_resent_repeated_and_found_to_differ()

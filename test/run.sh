@@ -40,6 +40,21 @@ if [ -e /dev/full ]; then
   done
 fi
 
+# A shared sensor leaves the exit code at 0, unless its line is lost. Hub 2 has 1 at time 61.
+mkdir two
+cp in/good two/a
+{
+  printf 'HUBB\0\1\0\1\0\0\0\2\0\0\0\75'
+  printf '\0\0\0\7\0\0\0\0\0\1\0\0'
+  printf '\74\0'
+} > two/b
+expect_exit 0 "$PROGRAM" two > mixed
+test "$(cat err)" = "shared sensor 7: hub 1 in a, hub 2 in b"
+if [ -e /dev/full ]; then
+  expect_exit 3 sh -c '"$PROGRAM" two 2> /dev/full' > out
+  diff mixed out
+fi
+
 # A link isn't followed, and a pipe doesn't hang the command.
 ln -s good in/link
 mkfifo in/pipe
