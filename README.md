@@ -169,14 +169,16 @@ The output, if it can be written:
 - A printed time is never later than its sample was taken, and is within the same minute. With
   `--minutes`, a sensor's first sample in each minute is printed on the whole minute. Every other
   time is exact.
-- There's a total only with `--resends`, and it comes after the listed batches. It counts each entry
-  once, "new" is the number of rows, and "resent" is the rest of the samples of accepted and repeated
-  batches.
+- A sensor has exactly one "shared" line if accepted batches of several hubs list it, and otherwise
+  none. It names the first such batch and the first from another hub, with their hubs. These lines go
+  by sensor, after the listed batches.
+- There's a total only with `--resends`, and it's the last line. It counts each entry once, "new" is
+  the number of rows, and "resent" is the rest of the samples of accepted and repeated batches.
 
 Exit codes and reading:
-- The command exits with 2 if the folder can't be listed, and 3 if the series, a listed batch or the
-  total can't be written. Otherwise it exits with 1 if it rejected a batch, and 0 if it didn't. The
-  exception is 141, when the reader of the series goes away, which is only tested.
+- The command exits with 2 if the folder can't be listed, and 3 if the series, a listed batch, a
+  shared sensor or the total can't be written. Otherwise it exits with 1 if it rejected a batch, and
+  0 if it didn't. The exception is 141, when the reader of the series goes away, which is only tested.
 - The Go module is asked once about each file that was read, and is sent that file's whole header.
 - However large a file is, no single read asks for more than the longest header, which is 786 KB.
 
@@ -190,10 +192,10 @@ just past the entries that it returned, and within the file. If not, the command
   count is changed, and in a copy of the file. The rules above for those cases rely on this, and each
   case is tested on whole files.
 - That two runs, with and without `--minutes`, list the same lines and exit alike. The rules above
-  for reasons, the total and exit codes are proved for both, by exact times.
-- How a row, a listed batch and the total are written as text, including dates, values and quoted
-  names. The whole command, with its reasons, is compared with plain models, and every 16-bit float
-  with Python's reading of it.
+  for reasons, shared sensors, the total and exit codes are proved for both, by exact times.
+- How a row, a listed batch, a shared sensor and the total are written as text, including dates,
+  values and quoted names. The whole command, with its reasons, is compared with plain models, and
+  every 16-bit float with Python's reading of it.
 - That no more of a file is read than its first 786 KB and its sensors' ranges.
 - That a change, or a range that can't be read, is the reason given even if the payload has too
   many unused bytes.

@@ -7,7 +7,7 @@ import io
 import unix { Stderr }
 import ./csv_output
 import ./folder { Notice, Outcome, Total, merge_folder }
-import ./merge { Merged, Shared }
+import ./merge { Merged, Shared, are_shared_in }
 
 // Merges a folder of hub batches into one time series for each sensor.
 data Options {
@@ -37,7 +37,8 @@ fn main() -> u8 {
   claim if csv_output.print failed _ { result == 3 }
 
   // Otherwise the series are printed, and nothing else. Exit codes 0 and 1 also mean that standard
-  // error took the line of every notice, then any total, and nothing else.
+  // error took the line of every notice, then of every shared sensor, then any total, and nothing
+  // else.
   claim cli.read<Options> failed _
     or merge_folder failed _
     or csv_output.print failed _
@@ -77,12 +78,18 @@ spec fn has_printed(merged: Merged) -> Bool {
 
 spec fn has_listed(outcome: Outcome, with_total: Bool) -> Bool {
   Log.line never called
-    and Stderr.write.calls.size == outcome.notices.size + Int(with_total)
+    and Stderr.write.calls.size >= outcome.notices.size
     and (every at, notice in outcome.notices { has_written(at, notice_line(notice)) })
-    and if with_total {
-      any total: Total {
-        outcome.has_total(total) and has_written(outcome.notices.size, total_line(total))
-      }
+    and any Merged.shared_sensors(_) returned found {
+      are_shared_in(found, outcome.merged.accepted)
+        and Stderr.write.calls.size == outcome.notices.size + found.size + Int(with_total)
+        and (every at, it in found { has_written(outcome.notices.size + at, shared_line(it)) })
+        and if with_total {
+          any total: Total {
+            outcome.has_total(total)
+              and has_written(outcome.notices.size + found.size, total_line(total))
+          }
+        }
     }
 }
 
@@ -99,7 +106,12 @@ fn list(outcome: Outcome, with_total: Bool) -> Bool {
     if not write_line(notice_line(notice)) { return false }
   }
 
-  for it in outcome.merged.shared_sensors() {
+  found = outcome.merged.shared_sensors()
+  for done, it in found {
+    invariant Stderr.write.calls.size == outcome.notices.size + done
+    invariant every at, notice in outcome.notices { has_written(at, notice_line(notice)) }
+    invariant every i in 0..done { has_written(outcome.notices.size + i, shared_line(found[i])) }
+
     if not write_line(shared_line(it)) { return false }
   }
 

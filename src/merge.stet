@@ -38,6 +38,8 @@ pub type Merged {
     }
   }
 
+  claim every sensor: u32 { are_senders_of(@senders.get(sensor), sensor, @accepted) }
+
   // Among the accepted batches, no hub goes back in time, and only a resend shares a sample's row.
   claim every i in 0..@accepted.size {
     every j in 0..i {
@@ -152,6 +154,41 @@ spec fn is_first_with(accepted: [Accepted], at: Int, sensor: u32, time: Time) ->
     and every earlier in 0..at { not has_sample(accepted[earlier].batch, sensor, time) }
 }
 
+spec fn lists(batch: Batch, sensor: u32) -> Bool {
+  any run in batch.runs { run.sensor == sensor }
+}
+
+// This batch is the first that lists the sensor, apart from any from the hub that's left out.
+spec fn is_first_to_list(accepted: [Accepted], at: Int, sensor: u32, left_out: u32?) -> Bool {
+  0 <= at < accepted.size
+    and lists(accepted[at].batch, sensor)
+    and accepted[at].batch.hub != left_out
+    and is_only_from(left_out, sensor, accepted, at)
+}
+
+// Before the limit, no other hub's batch lists the sensor.
+spec fn is_only_from(hub: u32?, sensor: u32, accepted: [Accepted], limit: Int) -> Bool {
+  every at, it in accepted {
+    if at < limit and lists(it.batch, sensor) { it.batch.hub == hub }
+  }
+}
+
+spec fn are_senders_of(senders: Senders?, sensor: u32, accepted: [Accepted]) -> Bool {
+  opaque
+  known = senders else return is_only_from(none, sensor, accepted, accepted.size)
+  is_sender_of(known.first, sensor, accepted, none)
+    and if known.other is some(other) {
+      is_sender_of(other, sensor, accepted, known.first.hub)
+    } else {
+      is_only_from(known.first.hub, sensor, accepted, accepted.size)
+    }
+}
+
+spec fn is_sender_of(sender: Sender, sensor: u32, accepted: [Accepted], left_out: u32?) -> Bool {
+  is_first_to_list(accepted, sender.source, sensor, left_out)
+    and accepted[sender.source].batch.hub == sender.hub
+}
+
 spec fn can_follow(later: Batch, earlier: Batch, allows_resends: Bool) -> Bool {
   (later.hub != earlier.hub or later.base >= earlier.base)
     and (allows_resends or every run in later.runs {
@@ -242,14 +279,59 @@ pub fn Merged.sample_count(self) -> Int {
 pub data Shared { sensor: u32, first: Origin, other: Origin }
 pub data Origin { hub: u32, name: Text }
 
+// Each sensor that accepted batches of several hubs list is there once, in order, and no other is.
+pub spec fn are_shared_in(found: [Shared], accepted: [Accepted]) -> Bool {
+  opaque
+  (every i in 1..found.size { found[i - 1].sensor < found[i].sensor })
+    and (every sensor: u32 {
+      (any it in found { it.sensor == sensor }) == has_several_hubs(sensor, accepted)
+    })
+    and every it in found { is_shared(it, accepted) }
+}
+
+spec fn is_shared(it: Shared, accepted: [Accepted]) -> Bool {
+  is_origin_of(it.first, it.sensor, accepted, none)
+    and is_origin_of(it.other, it.sensor, accepted, it.first.hub)
+}
+
+spec fn has_several_hubs(sensor: u32, accepted: [Accepted]) -> Bool {
+  any a in accepted {
+    any b in accepted {
+      lists(a.batch, sensor) and lists(b.batch, sensor) and a.batch.hub != b.batch.hub
+    }
+  }
+}
+
+spec fn is_origin_of(origin: Origin, sensor: u32, accepted: [Accepted], left_out: u32?) -> Bool {
+  any at, it in accepted {
+    is_first_to_list(accepted, at, sensor, left_out)
+      and it.batch.hub == origin.hub
+      and it.name == origin.name
+  }
+}
+
 pub fn Merged.shared_sensors(self) -> List<Shared> {
+  claim are_shared_in(result, @accepted)
+
   var found = List<Shared>()
-  for sensor, senders in @senders {
+  sensors = @senders.keys().sorted()
+  for done, sensor in sensors {
+    invariant every i in 1..found.size { found[i - 1].sensor < found[i].sensor }
+    invariant every it in found { done > 0 and it.sensor <= sensors[done - 1] }
+    invariant every it in found { is_shared(it, @accepted) }
+    invariant every i in 0..done {
+      if has_several_hubs(sensors[i], @accepted) {
+        any it in found { it.sensor == sensors[i] }
+      }
+    }
+
+    senders = @senders[sensor]
+    prove are_senders_of(senders, sensor, @accepted)
+    prove has_several_hubs(sensor, @accepted) == (senders.other is not none)
     other = senders.other else continue
     found.push(Shared { sensor, first: @origin(senders.first), other: @origin(other) })
   }
 
-  found.sort_by(it => it.sensor)
   found
 }
 
@@ -412,10 +494,33 @@ fn add_runs(edit series: Map<u32, Series>, batch: Batch, source: Source) {
 
 // The series can't tell this, since a resent sample keeps its first source.
 fn add_senders(edit senders: Map<u32, Senders>, batch: Batch, source: Source) {
+  claim every sensor: u32, earlier: List<Accepted>, name: Text {
+    if source == earlier.size and are_senders_of((old senders).get(sensor), sensor, earlier) {
+      are_senders_of(senders.get(sensor), sensor, earlier + [Accepted { name, batch }])
+    }
+  }
+
   sender = Sender { hub: batch.hub, source }
-  for run in batch.runs {
-    edit known = senders.get_or_insert(run.sensor, Senders { first: sender, other: none })
-    if known.other is none and known.first.hub != batch.hub { known.other = sender }
+  for done, run in batch.runs {
+    invariant every sensor: u32 {
+      senders.get(sensor)
+        == if any i in 0..done { batch.runs[i].sensor == sensor } {
+          some(with_sender((old senders).get(sensor), sender))
+        } else {
+          (old senders).get(sensor)
+        }
+    }
+
+    senders[run.sensor] = with_sender(senders.get(run.sensor), sender)
+  }
+}
+
+fn with_sender(senders: Senders?, sender: Sender) -> Senders {
+  known = senders else return Senders { first: sender, other: none }
+  if known.other is none and known.first.hub != sender.hub {
+    Senders { ..known, other: sender }
+  } else {
+    known
   }
 }
 
