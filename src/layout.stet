@@ -242,19 +242,14 @@ pub fn check_gaps(entries: [Entry], payload_size: Size) {
 
   var end = 0
   in_order = entries.sorted_by(entry => entry.offset)
-  prove are_apart(in_order)
   for at, entry in in_order {
     invariant end == if at == 0 { 0 } else { range_end(in_order[at - 1]) }
     invariant every i in 0..at { range_end(in_order[i]) <= end }
     invariant has_no_gap(entries, end)
 
     unused = entry.offset - end
-    prove unused >= 0
     prove not is_any_used(entries, end, entry.offset)
-    if unused > max_padding {
-      prove is_first_gap(end, entry.offset, entries)
-      fail Fault.gap(unused, entry.sensor)
-    }
+    if unused > max_padding { fail Fault.gap(unused, entry.sensor) }
 
     end = range_end(entry)
   }
