@@ -1,12 +1,5 @@
 # Notes
 
-## Open question
-**What should `--minutes` print when a sensor has several samples in one minute?** Its ticket rounds
-every time down. But that would give a series the same time twice, against rule 4 and SPEC.md, and
-keeping only one of the samples would break rules 3 and 8. So for now the minute's first sample is
-rounded down, and **the others keep their exact times**: 03:27:17 and 03:27:47 are printed as 03:27:00
-and 03:27:47. To have only whole minutes, the owner would have to relax rule 4, or rules 3 and 8.
-
 ## Rules that must always hold
 1. A batch gives no samples if a sensor's range runs past the payload, two ranges overlap, or a count
    is zero.
@@ -34,9 +27,9 @@ and 03:27:47. To have only whole minutes, the owner would have to relax rule 4, 
 ## Other rules
 - The byte layout is the one in README.md. It adds to SPEC.md a hub id in the header, and an interval
   for each sensor.
-- A hub's previous batch is its last *accepted* one, in order of file name. So a damaged header can't
-  shut out the good ones after it. A sound batch that's dated far in the future does, until its file
-  is removed.
+- A hub's previous batch is its last *accepted* one, in order of file name. So an accepted batch
+  that's dated far in the future, by damage or a wrong clock, shuts out the hub's later ones until its
+  file is removed.
 - Without `--resends`, a time that's already in a series rejects the later batch whole, even if the
   values agree.
 - With `--resends`, a batch with no fault of its own is repeated if all its samples are resent.

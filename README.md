@@ -117,10 +117,15 @@ Without `--resends`, a batch is rejected whole if:
 - it would give a sensor two samples for one time, by listing it twice, by an interval of zero, or
   by repeating a time that's already in its series
 
-Up to 11 unused bytes in a row are padding, wherever they are, and separate runs of them aren't added
+Up to 11 unused bytes in a row are padding, wherever they are, and separate runs aren't added
 together. So a sound batch is rejected if another is appended to it, if its number of sensors is
-damaged, or if a count is lowered by six or more. But a batch has no checksum, and **other damage, as
-to a sample or a sensor id, can pass unnoticed.**
+damaged, or if a count is lowered by six or more.
+
+But a batch has no checksum, and the command doesn't guess, so **other damage can pass unnoticed:**
+- A count that's lowered by five or fewer can pass, and those samples are then lost.
+- A payload of zeros can pass, and is printed as samples of 0.
+- A damaged sample or sensor id can pass, and is printed as it stands.
+- A damaged interval or base time can misdate samples, and get later sound batches rejected.
 
 ## What's proved
 The proofs have these limits:
