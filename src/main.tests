@@ -1,15 +1,14 @@
 // These tests run the real main, with the real Go decoder, on a simulated machine.
-import half { F16 }
 import sim
 import system
 import server/scenarios { CommandResult, run_command, start_command, write_file }
-import ./decoder { Entry }
+import ./end_to_end/sendings { Sending, files_of }
 import ./fixtures { encode, encode_runs, entry }
 
-const heading = "sensor,time,value\n"
+pub const heading = "sensor,time,value\n"
 
 // Runs the scene on a machine whose folder `in` has these files.
-fn with_batches(files: [(Text, List<u8>)], scene: fn()) {
+pub fn with_batches(files: [(Text, List<u8>)], scene: fn()) {
   scenarios.run(main, autostart: false, () => {
     scenarios.main_host().edit_disk(disk => { disk.folders["in"] = true })
     for (name, bytes) in files { write_file("in/{name}", bytes) }
@@ -721,306 +720,6 @@ test "a reader that goes away ends the command with 141" with scenarios {
   })
 }
 
-// The model below follows the spec's words, and calls none of the program's code. Its numbers are
-// small, so that hubs, sensors, ranges and times often meet.
-type Few = u8 where it <= 2
-type Several = u8 where it <= 9
-data Listing { sensor: Few, offset: Several, is_far: Bool, count: Few, interval: Few }
-data Upload { hub: Few, base: Several, first: Listing, second: Listing?, extra_bytes: Several? }
-data Row { sensor: u32, time: Int, bits: u16, file: Text }
-
-fn Listing.start(self) -> u32 {
-  @offset + if @is_far { 10 } else { 0 }
-}
-
-fn Upload.payload_size(self) -> Int {
-  is_long = @first.is_far or @second?.is_far == true
-  Int(@extra_bytes else 0) + if is_long { 22 } else { 12 }
-}
-
-// Returns none if the header is impossible, whatever came before it.
-fn model_rows(file: Str, base: Int, entries: [Entry], payload: [u8]) -> List<Row>? {
-  var rows = List<Row>(), used = Set<Int>()
-  for listed in entries {
-    if listed.count == 0 { return none }
-    for i in 0..Int(listed.count) {
-      at = listed.offset + 2 * i
-      if at + 1 >= payload.size or used.has(at) or used.has(at + 1) { return none }
-      used.extend([at, at + 1])
-      bits = u16(payload[at]) * 256 + payload[at + 1]
-      rows.push(Row { sensor: listed.sensor, time: base + i * listed.interval, bits, file })
-    }
-  }
-
-  rows
-}
-
-// Counts the bytes from the payload's end back to the nearest one that's in a range.
-fn model_trailing(entries: [Entry], payload_size: Int) -> Int {
-  for at in reverse 0..payload_size {
-    if entries.any(it => it.offset <= at < it.offset + 2 * it.count) {
-      return payload_size - 1 - at
-    }
-  }
-
-  payload_size
-}
-
-// Goes through the payload a byte at a time, until a range follows 12 or more unused ones.
-fn model_gap(entries: [Entry], payload_size: Int) -> Text? {
-  var unused = 0
-  for at in 0..payload_size {
-    if entries.first_where(it => it.offset <= at < it.offset + 2 * it.count) is some(owner) {
-      if unused >= 12 {
-        return "its payload has {unused} unused bytes before sensor {owner.sensor}'s range"
-      }
-
-      unused = 0
-    } else {
-      unused += 1
-    }
-  }
-
-  none
-}
-
-fn has_clash(rows: [Row]) -> Bool {
-  Set.of(rows.map(row => (row.sensor, row.time))).size < rows.size
-}
-
-fn model_time(seconds: Int) -> Text { "1970-01-01T00:00:{seconds.zero_pad(2)}Z" }
-
-fn model_csv(rows: [Row]) -> Text {
-  var stdout = copy heading
-  for row in rows.sorted_by(row => (row.sensor, row.time)) {
-    stdout += "{row.sensor},{model_time(row.time)},{F16.from_bits(row.bits)}\n"
-  }
-
-  stdout
-}
-
-// One sensor in the header of an accepted batch.
-data Mention { sensor: u32, hub: u32, file: Text }
-
-fn model_shared(mentions: [Mention]) -> Text {
-  var stderr = ""
-  for sensor in Set.of(mentions.map(it => it.sensor)).keys().sorted() {
-    own = mentions.filter(it => it.sensor == sensor)
-    other = own.first_where(it => it.hub != own[0].hub) else continue
-    stderr += "shared sensor {sensor}: hub {own[0].hub} in {own[0].file}, "
-      + "hub {other.hub} in {other.file}\n"
-  }
-
-  stderr
-}
-
-// The two functions below list every reason that's true, since the command may give any of them.
-fn header_reasons(entries: [Entry], payload_size: Int) -> List<Text> {
-  var reasons = List<Text>()
-  for at, listed in entries {
-    sensor = listed.sensor
-    end = listed.offset + 2 * listed.count
-    if listed.count == 0 { reasons.push("sensor {sensor} has a count of zero") }
-    if listed.count > 1 and listed.interval == 0 {
-      reasons.push("sensor {sensor} has several samples but an interval of zero")
-    }
-
-    if end > payload_size {
-      reasons.push(
-        "sensor {sensor}'s range runs past the payload (it needs {end} bytes of {payload_size})"
-      )
-    }
-
-    for other_at, other in entries {
-      if other_at == at { continue }
-      if other.sensor == sensor { reasons.push("sensor {sensor} is listed twice") }
-      if other.count > 0 and listed.offset <= other.offset < end {
-        reasons.push("the ranges of sensors {sensor} and {other.sensor} overlap")
-      }
-    }
-  }
-
-  reasons
-}
-
-fn conflict_reasons(
-  upload: Upload,
-  added: [Row],
-  accepted: [(Text, Upload)],
-  rows: [Row],
-) -> List<Text> {
-  var reasons = List<Text>()
-  if accepted.last_where(((_, earlier)) => earlier.hub == upload.hub) is some((name, previous))
-      and upload.base < previous.base {
-    reasons.push(
-      "its base time, {model_time(upload.base)}, is before hub {upload.hub}'s previous batch "
-        + "({model_time(previous.base)}); see {name}"
-    )
-  }
-
-  for row in added {
-    if rows.first_where(it => it.sensor == row.sensor and it.time == row.time) is some(earlier) {
-      reasons.push(
-        "sensor {row.sensor} already has a sample at {model_time(row.time)}; see {earlier.file}"
-      )
-    }
-  }
-
-  reasons
-}
-
-test "the command agrees with a plain model" (uploads: List<Upload>) with scenarios {
-  var files = List<(Text, List<u8>)>(), rejected = List<(Text, List<Text>)>()
-  var accepted = List<(Text, Upload)>(), rows = List<Row>(), mentions = List<Mention>()
-  for number, upload in uploads {
-    name = number.zero_pad(6)
-    listings = [some(upload.first), upload.second].filter_map(listing => listing)
-    entries = listings.map(it => entry(it.sensor, it.start(), it.count, it.interval))
-    payload =
-      List.filled_by(upload.payload_size(), i => u8.wrap(number * upload.payload_size() + i))
-    files.push((name, encode(upload.hub, upload.base, entries, payload)))
-
-    is_backward =
-      accepted.any(((_, earlier)) => earlier.hub == upload.hub and upload.base < earlier.base)
-    offered = model_rows(name, upload.base, entries, payload)
-    trailing = model_trailing(entries, payload.size)
-    if offered is some(own) and not has_clash(own) and trailing >= 12 {
-      rejected.push((name, ["its payload has {trailing} bytes after its last range"]))
-    } else if offered is some(own)
-        and not has_clash(own)
-        and model_gap(entries, payload.size) is some(reason) {
-      rejected.push((name, [reason]))
-    } else if offered is some(added) and not is_backward and not has_clash(rows + added) {
-      rows += added
-      accepted.push((name, upload))
-      mentions += entries.map(it => Mention { sensor: it.sensor, hub: upload.hub, file: name })
-    } else {
-      conflicts = conflict_reasons(upload, offered else [], accepted, rows)
-      rejected.push((name, header_reasons(entries, payload.size) + conflicts))
-    }
-  }
-
-  with_batches(files.reversed(), () => {
-    outcome = run_command("in")
-    expect outcome.stdout == model_csv(rows)
-    lines = outcome.stderr.lines()
-    expect lines.size >= rejected.size and lines[rejected.size..] == model_shared(mentions).lines()
-    for at, (name, reasons) in rejected {
-      expect reasons.map(reason => "rejected {name}: {reason}").has(lines[at])
-    }
-
-    expect outcome.exit_code == if rejected.is_empty() { 0 } else { 1 }
-  })
-}
-
-// A second model, from the words about resends. These batches have sound headers, and most samples
-// have the bits that their sensor and time call for, so that resends are common.
-data Part { sensor: Few, extra_samples: Few, is_sparse: Bool, flipped: Several }
-data Sending { hub: Few, base: Few, first: Part, second: Part, padding: Several }
-
-fn Sending.is_damaged(self) -> Bool { @padding == 9 }
-
-fn Sending.parts(self) -> List<Part> {
-  if @first.sensor == @second.sensor { [@first] } else { [@first, @second] }
-}
-
-// They're in the header's order, and then by time.
-fn Sending.rows(self, file: Str) -> List<Row> {
-  @parts().flat_map(part => List.filled_by(part.extra_samples + 1, i => {
-    time = @base + i * if part.is_sparse { 2 } else { 1 }
-    bits = u16(0x3c00 + 16 * time + part.sensor + if 9 - part.flipped == i { 0x8000 } else { 0 })
-    Row { sensor: part.sensor, time, bits, file }
-  }))
-}
-
-fn Sending.bytes(self) -> List<u8> {
-  var entries = List<Entry>(), payload = List<u8>()
-  for part in @parts() {
-    interval: u16 = if part.is_sparse { 2 } else { 1 }
-    entries.push(entry(part.sensor, u32(payload.size), part.extra_samples + 1, interval))
-    for row in @rows("") {
-      if row.sensor == part.sensor { payload.put_be16(row.bits) }
-    }
-  }
-
-  encode(@hub, @base, entries, payload + List.filled(@padding + 3, u8(0)))
-}
-
-fn files_of(sendings: [Sending]) -> List<(Text, List<u8>)> {
-  List.filled_by(sendings.size, number => (number.zero_pad(6), sendings[number].bytes()))
-}
-
-fn find_row(rows: [Row], row: Row) -> Row? {
-  rows.first_where(it => it.sensor == row.sensor and it.time == row.time)
-}
-
-fn model_refusal(sending: Sending, previous: (Text, u8)?, rows: [Row], resends: Bool) -> Text? {
-  if sending.is_damaged() { return "its payload has 12 bytes after its last range" }
-  if previous is some((name, base)) and sending.base < base {
-    return "its base time, {model_time(sending.base)}, is before hub {sending.hub}'s previous "
-      + "batch ({model_time(base)}); see {name}"
-  }
-
-  for row in sending.rows("") {
-    first = find_row(rows, row) else continue
-    time = model_time(row.time)
-    if not resends {
-      return "sensor {row.sensor} already has a sample at {time}; see {first.file}"
-    }
-
-    if first.bits != row.bits {
-      return "sensor {row.sensor} has {F16.from_bits(row.bits)} at {time}, but its series has "
-        + "{F16.from_bits(first.bits)}; see {first.file}"
-    }
-  }
-
-  none
-}
-
-fn model_result(sendings: [Sending], resends: Bool) -> CommandResult {
-  var rows = List<Row>(), previous = Map<u8, (Text, u8)>(), mentions = List<Mention>(), stderr = ""
-  var accepted = 0, repeated = 0, rejected = 0, new = 0, resent = 0
-  for number, sending in sendings {
-    name = number.zero_pad(6)
-    sent = sending.rows(name)
-    matching = sent.count(row => find_row(rows, row)?.bits == row.bits)
-    if resends and not sending.is_damaged() and matching == sent.size {
-      stderr += "repeated {name}: {matching} resent\n"
-      repeated += 1
-      resent += matching
-    } else if model_refusal(sending, previous.get(sending.hub), rows, resends) is some(reason) {
-      stderr += "rejected {name}: {reason}\n"
-      rejected += 1
-    } else {
-      added = sent.filter(row => find_row(rows, row) is none)
-      rows += added
-      previous[sending.hub] = (name, sending.base)
-      mentions += sending.parts()
-        .map(it => Mention { sensor: it.sensor, hub: sending.hub, file: name })
-      accepted += 1
-      new += added.size
-      resent += matching
-    }
-  }
-
-  stderr += model_shared(mentions)
-  if resends {
-    stderr += "total: {accepted} accepted, {repeated} repeated, {rejected} rejected; "
-      + "{new} new, {resent} resent\n"
-  }
-
-  CommandResult { exit_code: if rejected > 0 { 1 } else { 0 }, stdout: model_csv(rows), stderr }
-}
-
-test "resends are treated as a plain model says, with the option and without" (
-  sendings: List<Sending>,
-) with scenarios {
-  with_batches(files_of(sendings), () => {
-    expect run_command("--resends in") == model_result(sendings, resends: true)
-    expect run_command("in") == model_result(sendings, resends: false)
-  })
-}
-
 test "with --resends, a later copy changes neither the series nor the exit code" (
   sendings: List<Sending>,
   original: u8,
@@ -1063,41 +762,5 @@ test "entries whose names begin with a dot change no series, and no other entry'
     others = before.stderr.replace("{rejected} rejected;", "{rejected + hidden.size} rejected;")
     exit_code = if hidden.is_empty() { before.exit_code } else { 1 }
     expect run_command(command) == CommandResult { ..before, exit_code, stderr: listed + others }
-  })
-}
-
-// A third model, of --minutes. It trims the seconds off the plain output, as one would by hand,
-// unless the sensor already has a row at that minute.
-fn model_minutes(stdout: Str) -> Text {
-  var trimmed = copy heading, taken = Set<Text>()
-  for line in stdout.lines()[1..] {
-    (exact, some(value)) = line.cut_last(',') else panic("a row has commas")
-    whole = exact.cut_last(':').0 + ":00Z"
-    trimmed += "{if taken.has(whole) { exact } else { whole[..] }},{value}\n"
-    taken.add(whole)
-  }
-
-  trimmed
-}
-
-// These times are 20 seconds apart, give or take one, so they often meet or share a minute.
-data Timing { hub: Few, sensor: Few, start: Several, shift: Few, extra_samples: Few, gap: Several }
-
-fn Timing.bytes(self) -> List<u8> {
-  base = u32(1_799_452_739 + 20 * Int(@start) + @shift)  // from 23:58:59
-  values = List.filled_by(@extra_samples + 1, i => F32(20 + i))
-  encode_runs(@hub, base, [(@sensor, values)], interval: 20 * u16(@gap))
-}
-
-test "--minutes changes only the printed times, as a plain model says" (
-  timings: List<Timing>,
-  resends: Bool,
-) with scenarios {
-  files = List.filled_by(timings.size, number => (number.zero_pad(6), timings[number].bytes()))
-  command = if resends { "--resends in" } else { "in" }
-  with_batches(files, () => {
-    exact = run_command(command)
-    expect run_command("--minutes {command}")
-      == CommandResult { ..exact, stdout: model_minutes(exact.stdout) }
   })
 }
