@@ -2,9 +2,18 @@
 import half { F16 }
 import io
 import system { Disk, FakeDisk, Fs }
+import time
 import unix { FileControl, FileInfo }
 import ./batch { Batch }
 import ./decoder { Entry }
+
+// A time in UTC, such as "03:27:17", as a header gives it.
+pub fn at(clock: Str, day: Str = "2027-01-07") -> u32 {
+  moment = time.parse("{day}T{clock}Z") else panic("a test's time is valid")
+  u32(moment.seconds())
+}
+
+expect at("03:27:17") == 1_799_292_437
 
 pub fn entry(sensor: u32, offset: u32, count: u16, interval: u16 = 60) -> Entry {
   Entry { sensor, offset, count, interval }

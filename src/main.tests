@@ -7,14 +7,31 @@ import ./fixtures { encode, encode_runs, entry }
 
 pub const heading = "sensor,time,value\n"
 
+// Each file's name and bytes.
+pub type Files = List<(Text, List<u8>)>
+
 // Runs the scene on a machine whose folder `in` has these files.
-pub fn with_batches(files: [(Text, List<u8>)], scene: fn()) {
+pub fn with_batches(files: Files, scene: fn()) {
   scenarios.run(main, autostart: false, () => {
     scenarios.main_host().edit_disk(disk => { disk.folders["in"] = true })
     for (name, bytes) in files { write_file("in/{name}", bytes) }
     scene()
   })
 }
+
+// Runs the command once, on a folder of these files.
+pub fn run_on(files: Files, options: Str = "") -> CommandResult {
+  var outcome = CommandResult {}
+  with_batches(files, () => { outcome = run_command("{options} in") })
+  outcome
+}
+
+// A run that prints the heading and just these rows, and just these lines on standard error.
+pub fn result_of(exit_code: Int, rows: [Str], stderr: [Str] = []) -> CommandResult {
+  CommandResult { exit_code, stdout: heading + as_lines(rows), stderr: as_lines(stderr) }
+}
+
+fn as_lines(lines: [Str]) -> Text { lines.map(line => "{line}\n").join("") }
 
 test "batches are merged into one series for each sensor" with scenarios {
   files: List<(Text, List<u8>)> = [
@@ -86,134 +103,6 @@ const sound_output = """
   8,2027-01-07T03:28:00Z,42
 
   """
-
-fn next_batch() -> List<u8> {
-  encode_runs(1, 1_799_292_540, [(7, [24.0, 25.0]), (8, [41.0, 43.0])])
-}
-
-test "a file that holds two batches is rejected" with scenarios {
-  stderr = "rejected 1.hub: its payload has 48 bytes after its last range\n"
-  with_batches([("1.hub", sound_batch() + next_batch())], () => {
-    expect run_command("in") == CommandResult { exit_code: 1, stdout: heading, stderr }
-  })
-}
-
-test "a batch whose number of sensors was lowered is rejected" with scenarios {
-  var damaged = sound_batch()
-  damaged[7] = 1
-  stderr = "rejected 1.hub: its payload has 16 bytes after its last range\n"
-  with_batches([("1.hub", damaged)], () => {
-    expect run_command("in") == CommandResult { exit_code: 1, stdout: heading, stderr }
-  })
-}
-
-test "11 bytes after the last range are padding, and 12 aren't, even as zeros" with scenarios {
-  files: List<(Text, List<u8>)> = [
-    ("1.hub", encode_runs(1, 1_799_292_420, [(7, [21.0])]) + "xxxxxxxxxxx".bytes),
-    ("2.hub", encode_runs(2, 1_799_292_420, [(8, [40.0])]) + List.filled(12, u8(0))),
-  ]
-  stdout = heading + "7,2027-01-07T03:27:00Z,21\n"
-  stderr = "rejected 2.hub: its payload has 12 bytes after its last range\n"
-  with_batches(files, () => {
-    expect run_command("in") == CommandResult { exit_code: 1, stdout, stderr }
-  })
-}
-
-test "of two long gaps, the reason gives the first in the payload" with scenarios {
-  payload =
-    concat(["x".repeat(16), [0x4d, 0x40, 0x4d, 0x60], "y".repeat(20), [0x51, 0, 0x51, 0x40]])
-  file = encode(1, 1_799_292_420, [entry(8, 40, 2), entry(7, 16, 2)], payload)
-  stderr = "rejected 1.hub: its payload has 16 unused bytes before sensor 7's range\n"
-  with_batches([("1.hub", file)], () => {
-    expect run_command("in") == CommandResult { exit_code: 1, stdout: heading, stderr }
-  })
-}
-
-test "a batch with a gap of 12 bytes isn't its hub's previous one" with scenarios {
-  payload = concat(["M\0".repeat(8), [0x51, 0]])
-  files: List<(Text, List<u8>)> = [
-    ("1.hub", encode(1, 1_799_292_480, [entry(7, 0, 2), entry(8, 16, 1)], payload)),
-    ("2.hub", encode_runs(1, 1_799_292_420, [(7, [21.0]), (8, [40.0])])),
-  ]
-  stdout = output_of([(7, 27, "21"), (8, 27, "40")])
-  stderr = "rejected 1.hub: its payload has 12 unused bytes before sensor 8's range\n"
-  with_batches(files, () => {
-    expect run_command("in") == CommandResult { exit_code: 1, stdout, stderr }
-  })
-}
-
-test "gaps of 11 bytes pass, and trailing bytes are the reason before a gap" with scenarios {
-  padded = concat(["x".repeat(11), [0x4d, 0x40], "y".repeat(11), [0x51, 0], "z".repeat(11)])
-  overlong = concat(["x".repeat(20), [0x4e, 0], "z".repeat(13)])
-  files: List<(Text, List<u8>)> = [
-    ("1.hub", encode(1, 1_799_292_420, [entry(8, 24, 1), entry(7, 11, 1)], padded)),
-    ("2.hub", encode(1, 1_799_292_480, [entry(7, 20, 1)], overlong)),
-  ]
-  stdout = output_of([(7, 27, "21"), (8, 27, "40")])
-  stderr = "rejected 2.hub: its payload has 13 bytes after its last range\n"
-  with_batches(files, () => {
-    expect run_command("in") == CommandResult { exit_code: 1, stdout, stderr }
-  })
-}
-
-test "a gap is the reason before being repeated, backward or different" with scenarios {
-  entries = [entry(7, 0, 1), entry(8, 15, 1)]
-  resent = concat([[0x4d, 0x40], [0; 13], [0x51, 0]])
-  files: List<(Text, List<u8>)> = [
-    ("1.hub", encode_runs(1, 1_799_292_420, [(7, [21.0]), (8, [40.0])])),
-    ("2.hub", encode(1, 1_799_292_420, entries, resent)),
-    ("3.hub", encode(1, 1_799_292_360, entries, resent)),
-    ("4.hub", encode(1, 1_799_292_420, entries, [0; 17])),
-  ]
-  expect_with_resends(files, 1, output_of([(7, 27, "21"), (8, 27, "40")]), [
-    "rejected 2.hub: its payload has 13 unused bytes before sensor 8's range",
-    "rejected 3.hub: its payload has 13 unused bytes before sensor 8's range",
-    "rejected 4.hub: its payload has 13 unused bytes before sensor 8's range",
-    "total: 1 accepted, 0 repeated, 3 rejected; 2 new, 0 resent",
-  ])
-}
-
-test "a batch with a lowered count is rejected, though its range isn't the last" with scenarios {
-  var damaged =
-    encode_runs(1, 1_799_292_420, [(7, List.filled(60, 21.0)), (8, List.filled(60, 40.0))])
-  damaged[25] ^= 32  // Sensor 7's count is now 28.
-  stderr = "rejected 1.hub: its payload has 64 unused bytes before sensor 8's range\n"
-  with_batches([("1.hub", damaged)], () => {
-    expect run_command("in") == CommandResult { exit_code: 1, stdout: heading, stderr }
-  })
-}
-
-test "a batch that goes on after its last range isn't its hub's previous one" with scenarios {
-  files: List<(Text, List<u8>)> = [
-    ("1.hub", next_batch() + List.filled(20, u8(0))),
-    ("2.hub", sound_batch()),
-  ]
-  stderr = "rejected 1.hub: its payload has 20 bytes after its last range\n"
-  with_batches(files, () => {
-    expect run_command("in") == CommandResult { exit_code: 1, stdout: sound_output, stderr }
-  })
-}
-
-test "trailing bytes are the reason after a batch's own faults, and before a conflict"
-    with scenarios {
-  overlapping = [entry(7, 0, 2), entry(8, 2, 2)]
-  files: List<(Text, List<u8>)> = [
-    ("1.hub", encode_runs(1, 1_799_292_540, [(7, [24.0])])),
-    ("2.hub", encode_runs(1, 1_799_292_420, [(7, [21.0])]) + List.filled(13, u8(0))),  // backward
-    ("3.hub", encode_runs(1, 1_799_292_540, [(7, [21.0])]) + List.filled(14, u8(0))),  // repeated
-    ("4.hub", encode(1, 1_799_292_420, overlapping, List.filled(36, u8(0)))),
-  ]
-  stdout = heading + "7,2027-01-07T03:29:00Z,24\n"
-  stderr = """
-    rejected 2.hub: its payload has 13 bytes after its last range
-    rejected 3.hub: its payload has 14 bytes after its last range
-    rejected 4.hub: the ranges of sensors 7 and 8 overlap
-
-    """
-  with_batches(files, () => {
-    expect run_command("in") == CommandResult { exit_code: 1, stdout, stderr }
-  })
-}
 
 // Each batch begins with the last sample of the one before.
 fn overlapping_batches() -> List<(Text, List<u8>)> {
