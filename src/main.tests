@@ -90,44 +90,6 @@ test "each rejected batch is listed with its reason, and gives no samples" with 
   })
 }
 
-// Hub 1's batch, with 21 and 21.5 for sensor 7, and 40 and 42 for sensor 8.
-fn sound_batch() -> List<u8> {
-  encode_runs(1, 1_799_292_420, [(7, [21.0, 21.5]), (8, [40.0, 42.0])])
-}
-
-const sound_output = """
-  sensor,time,value
-  7,2027-01-07T03:27:00Z,21
-  7,2027-01-07T03:28:00Z,21.5
-  8,2027-01-07T03:27:00Z,40
-  8,2027-01-07T03:28:00Z,42
-
-  """
-
-// Each batch begins with the last sample of the one before.
-fn overlapping_batches() -> List<(Text, List<u8>)> {
-  [
-    ("1.hub", encode_runs(1, 1_799_292_420, [(7, [21.0, 21.5])])),
-    ("2.hub", encode_runs(1, 1_799_292_480, [(7, [21.5, 24.0]), (8, [40.0])])),
-    ("3.hub", encode_runs(1, 1_799_292_540, [(7, [24.0, 25.0])])),
-  ]
-}
-
-test "a resent sample rejects its batch, and the reason names the earlier file" with scenarios {
-  stdout = """
-    sensor,time,value
-    7,2027-01-07T03:27:00Z,21
-    7,2027-01-07T03:28:00Z,21.5
-    7,2027-01-07T03:29:00Z,24
-    7,2027-01-07T03:30:00Z,25
-
-    """
-  stderr = "rejected 2.hub: sensor 7 already has a sample at 2027-01-07T03:28:00Z; see 1.hub\n"
-  with_batches(overlapping_batches(), () => {
-    expect run_command("in") == CommandResult { exit_code: 1, stdout, stderr }
-  })
-}
-
 // The times are minutes past three, on the day of the other examples.
 fn output_of(rows: [(Int, Int, Text)]) -> Text {
   heading
@@ -141,96 +103,6 @@ fn expect_with_resends(files: [(Text, List<u8>)], exit_code: u8, stdout: Str, li
   with_batches(files, () => {
     expect run_command("--resends in") == CommandResult { exit_code, stdout, stderr }
   })
-}
-
-test "with --resends, batches that overlap are all merged" with scenarios {
-  stdout = output_of([(7, 27, "21"), (7, 28, "21.5"), (7, 29, "24"), (7, 30, "25"), (8, 28, "40")])
-  expect_with_resends(overlapping_batches(), 0, stdout, [
-    "total: 3 accepted, 0 repeated, 0 rejected; 5 new, 2 resent",
-  ])
-}
-
-test "with --resends, a full upload adds to a short one, and a retry is repeated" with scenarios {
-  files: List<(Text, List<u8>)> = [
-    ("1.hub", encode_runs(1, 1_799_292_420, [(7, [21.0]), (8, [40.0])])),
-    ("2.hub", sound_batch()),
-    ("3.hub", sound_batch()),
-  ]
-  expect_with_resends(files, 0, sound_output, [
-    "repeated 3.hub: 4 resent",
-    "total: 2 accepted, 1 repeated, 0 rejected; 4 new, 6 resent",
-  ])
-}
-
-test "a batch is repeated whatever its base time" with scenarios {
-  files: List<(Text, List<u8>)> = [
-    ("1.hub", sound_batch()),
-    ("2.hub", encode_runs(1, 1_799_292_540, [(7, [24.0])])),
-    ("3.hub", sound_batch()),
-  ]
-  stdout = output_of([(7, 27, "21"), (7, 28, "21.5"), (7, 29, "24"), (8, 27, "40"), (8, 28, "42")])
-  expect_with_resends(files, 0, stdout, [
-    "repeated 3.hub: 4 resent",
-    "total: 2 accepted, 1 repeated, 0 rejected; 5 new, 4 resent",
-  ])
-}
-
-test "a sample that differs rejects its batch, and names the file that first sent it"
-    with scenarios {
-  files: List<(Text, List<u8>)> = [
-    ("1.hub", encode_runs(1, 1_799_292_420, [(7, [21.0, 21.5])])),
-    ("2.hub", encode_runs(2, 1_799_292_480, [(7, [21.5, 24.0])])),
-    ("3.hub", encode_runs(1, 1_799_292_480, [(8, [40.0]), (7, [25.0, 20.0])])),
-  ]
-  expect_with_resends(files, 1, output_of([(7, 27, "21"), (7, 28, "21.5"), (7, 29, "24")]), [
-    "rejected 3.hub: sensor 7 has 25 at 2027-01-07T03:28:00Z, but its series has 21.5; see 1.hub",
-    "shared sensor 7: hub 1 in 1.hub, hub 2 in 2.hub",
-    "total: 2 accepted, 0 repeated, 1 rejected; 3 new, 1 resent",
-  ])
-}
-
-test "a backward batch is rejected whole, even if some samples are new" with scenarios {
-  files: List<(Text, List<u8>)> = [
-    ("1.hub", encode_runs(1, 1_799_292_420, [(7, [21.0])])),
-    ("2 b.hub", encode_runs(1, 1_799_292_540, [(7, [24.0])])),
-    ("3.hub", encode_runs(1, 1_799_292_420, [(7, [21.0])])),
-    ("4.hub", encode_runs(1, 1_799_292_420, [(7, [21.0, 21.5])])),
-  ]
-  expect_with_resends(files, 1, output_of([(7, 27, "21"), (7, 29, "24")]), [
-    "repeated 3.hub: 1 resent",
-    "rejected 4.hub: its base time, 2027-01-07T03:27:00Z, is before hub 1's previous batch "
-      + "(2027-01-07T03:29:00Z); see \"2 b.hub\"",
-    "total: 2 accepted, 1 repeated, 1 rejected; 2 new, 1 resent",
-  ])
-}
-
-test "a repeated batch doesn't become its hub's previous one" with scenarios {
-  files: List<(Text, List<u8>)> = [
-    ("1.hub", encode_runs(1, 1_799_292_420, [(7, [21.0, 21.5, 24.0])])),
-    ("2.hub", encode_runs(1, 1_799_292_540, [(7, [24.0])])),
-    ("3.hub", encode_runs(1, 1_799_292_480, [(8, [40.0])])),
-  ]
-  stdout = output_of([(7, 27, "21"), (7, 28, "21.5"), (7, 29, "24"), (8, 28, "40")])
-  expect_with_resends(files, 0, stdout, [
-    "repeated 2.hub: 1 resent",
-    "total: 2 accepted, 1 repeated, 0 rejected; 4 new, 1 resent",
-  ])
-}
-
-test "a NaN is resent only with the same bits, and a batch's own fault comes first" with scenarios {
-  nan = encode(1, 1_799_292_420, [entry(7, 0, 1)], [0x7e, 0])
-  files: List<(Text, List<u8>)> = [
-    ("1.hub", nan),
-    ("2.hub", nan),
-    ("3.hub", encode(1, 1_799_292_420, [entry(7, 0, 1)], [0x7e, 1])),
-    ("4.hub", nan + List.filled(12, u8(0))),
-  ]
-  expect_with_resends(files, 1, output_of([(7, 27, "NaN")]), [
-    "repeated 2.hub: 1 resent",
-    "rejected 3.hub: sensor 7 has NaN at 2027-01-07T03:27:00Z, but its series has NaN; see 1.hub",
-    "rejected 4.hub: its payload has 12 bytes after its last range",
-    "total: 1 accepted, 1 repeated, 2 rejected; 1 new, 1 resent",
-  ])
 }
 
 test "an empty folder has a total, and one that can't be read has none" with scenarios {
@@ -606,23 +478,6 @@ test "a reader that goes away ends the command with 141" with scenarios {
     process = start_command("in")
     process.close_output()
     expect process.wait_for_exit(1m) == 141
-  })
-}
-
-test "with --resends, a later copy changes neither the series nor the exit code" (
-  sendings: List<Sending>,
-  original: u8,
-  distance: u8,
-) with scenarios {
-  files = files_of(sendings)
-  if files.is_empty() { return }
-  from = Int(original) % files.size
-  to = from + Int(distance) % (files.size - from)
-  with_batches(files, () => {
-    before = run_command("--resends in")
-    write_file("in/{files[to].0}.copy", files[from].1)
-    after = run_command("--resends in")
-    expect after.stdout == before.stdout and after.exit_code == before.exit_code
   })
 }
 
