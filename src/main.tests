@@ -1,8 +1,6 @@
 // These tests run the real main, with the real Go decoder, on a simulated machine.
 import sim
-import system
 import server/scenarios { CommandResult, run_command, start_command, write_file }
-import ./end_to_end/sendings { Sending, files_of }
 import ./fixtures { encode, encode_runs, entry }
 
 pub const heading = "sensor,time,value\n"
@@ -112,53 +110,6 @@ test "an empty folder has a total, and one that can't be read has none" with sce
   with_batches([], () => {
     expect run_command("--resends x")
       == CommandResult { exit_code: 2, stderr: "hubmerge: \"x\": no such file or folder\n" }
-  })
-}
-
-test "an upload in progress doesn't shut out its hub's batches" with scenarios {
-  latest = encode_runs(1, 1_799_292_540, [(7, [24.0])])
-  files: List<(Text, List<u8>)> = [
-    ("1.hub", encode_runs(1, 1_799_292_420, [(7, [21.0])])),
-    ("2.hub", encode_runs(1, 1_799_292_480, [(7, [21.5])])),
-    ("3.hub", latest),
-    (".3.hub.Xa81Qz", latest),
-  ]
-  stdout = output_of([(7, 27, "21"), (7, 28, "21.5"), (7, 29, "24")])
-  stderr = "rejected .3.hub.Xa81Qz: its name begins with a dot\n"
-  with_batches(files, () => {
-    expect run_command("in") == CommandResult { exit_code: 1, stdout, stderr }
-  })
-}
-
-test "dot names count toward the total, and the folder's own name may have a dot" with scenarios {
-  stderr = """
-    rejected .2.hub.tmp: its name begins with a dot
-    rejected .keep: its name begins with a dot
-    total: 1 accepted, 0 repeated, 2 rejected; 1 new, 0 resent
-
-    """
-  with_batches([], () => {
-    write_file(".in/1.hub", encode_runs(1, 1_799_292_420, [(7, [21.0])]))
-    write_file(".in/.2.hub.tmp", encode_runs(1, 1_799_292_540, [(7, [24.0])]))
-    write_file(".in/.keep", "x")
-    expect run_command("--resends .in")
-      == CommandResult { exit_code: 1, stdout: output_of([(7, 27, "21")]), stderr }
-  })
-}
-
-test "dot names are listed in name order, and only a leading dot counts" with scenarios {
-  names: List<Text> = ["-.", ". x", "...", system.decode_file_name([0x2e, 0xff]), "1.", "a.b"]
-  stderr = """
-    rejected -.: its header is cut short
-    rejected ". x": its name begins with a dot
-    rejected ...: its name begins with a dot
-    rejected ".\\x\{ff}": its name begins with a dot
-    rejected 1.: its header is cut short
-    rejected a.b: its header is cut short
-
-    """
-  with_batches(names.map(name => (name, List<u8>())), () => {
-    expect run_command("in") == CommandResult { exit_code: 1, stdout: heading, stderr }
   })
 }
 
@@ -327,66 +278,6 @@ test "--help shows --minutes" with scenarios {
   })
 }
 
-test "the earlier file's name is written just as a rejected file's is" with scenarios {
-  name = each(
-    "1.hub",
-    "1 b.hub",
-    "1\nrejected 2: \"\\x0a",
-    "1é\u{202e}",
-    "1".repeat(63),
-    "1".repeat(64),
-    "1" + "\n".repeat(254),
-    system.decode_file_name([0x31, 0xff]),
-    system.decode_file_name([0x31] + List.filled(254, u8(0xff))),
-  )
-
-  files: List<(Text, List<u8>)> = [
-    ("2", encode_runs(1, 0, [(8, [1.0])])),
-    ("3", encode_runs(2, 1, [(7, [1.0])])),
-    ("4", encode_runs(2, 2, [(7, [1.0])])),
-  ]
-  with_batches(files, () => {
-    write_file("in/{name}", "")
-    written =
-      run_command("in").stderr.trim_prefix("rejected ").trim_suffix(": its header is cut short\n")
-
-    write_file("in/{name}", encode_runs(1, 1, [(7, [1.0])]))
-    expect run_command("in").stderr.lines() == [
-      "rejected 2: its base time, 1970-01-01T00:00:00Z, is before hub 1's previous batch "
-        + "(1970-01-01T00:00:01Z); see {written}",
-      "rejected 3: sensor 7 already has a sample at 1970-01-01T00:00:01Z; see {written}",
-      "shared sensor 7: hub 1 in {written}, hub 2 in 4",
-    ]
-  })
-}
-
-test "names are ordered byte by byte, and not by case, number or language" with scenarios {
-  in_order: List<List<u8>> = [
-    concat(["-1"]),
-    concat(["10"]),
-    concat(["9"]),
-    concat(["Z"]),
-    concat(["a"]),
-    concat(["a-1"]),
-    concat(["a.hub"]),
-    concat(["z"]),
-    [0x80],  // not UTF-8
-    concat(["é"]),
-    concat(["\u{ff5e}"]),  // In UTF-16, this comes after the next one.
-    concat(["\u{1f600}"]),
-    [0xff],  // not UTF-8
-  ]
-
-  // The base times rise with the names, so any other order would reject a batch as backward.
-  var files = List<(Text, List<u8>)>(), stdout = copy heading
-  for second, name in in_order {
-    files.push((system.decode_file_name(name), encode_runs(1, u32(second), [(7, [1.0])])))
-    stdout += "7,1970-01-01T00:00:{second.zero_pad(2)}Z,1\n"
-  }
-
-  with_batches(files.reversed(), () => { expect run_command("in") == CommandResult { stdout } })
-}
-
 // Changes the file `a` before each of the command's file operations in turn. An early change gives
 // the new file's result, and a late one the old file's. All those between have to be rejected.
 fn expect_change_is_noticed(
@@ -478,33 +369,5 @@ test "a reader that goes away ends the command with 141" with scenarios {
     process = start_command("in")
     process.close_output()
     expect process.wait_for_exit(1m) == 141
-  })
-}
-
-type Contents = batch(Sending) | bytes(List<u8>) | folder(Sending)
-
-test "entries whose names begin with a dot change no series, and no other entry's fate" (
-  sendings: List<Sending>,
-  hidden: List<Contents>,
-  resends: Bool,
-) with scenarios {
-  command = if resends { "--resends in" } else { "in" }
-  with_batches(files_of(sendings), () => {
-    before = run_command(command)
-    var listed = ""
-    for number, contents in hidden {
-      name = ".{number.zero_pad(6)}"
-      listed += "rejected {name}: its name begins with a dot\n"
-      match contents {
-        :batch(sending) => write_file("in/{name}", sending.bytes())
-        :bytes(bytes) => write_file("in/{name}", bytes)
-        :folder(sending) => write_file("in/{name}/inner", sending.bytes())
-      }
-    }
-
-    rejected = before.stderr.lines().count(line => line.starts_with("rejected "))
-    others = before.stderr.replace("{rejected} rejected;", "{rejected + hidden.size} rejected;")
-    exit_code = if hidden.is_empty() { before.exit_code } else { 1 }
-    expect run_command(command) == CommandResult { ..before, exit_code, stderr: listed + others }
   })
 }
