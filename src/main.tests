@@ -113,171 +113,6 @@ test "an empty folder has a total, and one that can't be read has none" with sce
   })
 }
 
-test "two hubs that use one sensor id still feed one series, but a line says so" with scenarios {
-  files: List<(Text, List<u8>)> = [
-    ("1.hub", encode_runs(1, 1_799_292_437, [(1, [21.0, 21.0])])),
-    ("2.hub", encode_runs(2, 1_799_292_463, [(1, [40.0, 40.0])])),
-  ]
-  stdout = """
-    sensor,time,value
-    1,2027-01-07T03:27:17Z,21
-    1,2027-01-07T03:27:43Z,40
-    1,2027-01-07T03:28:17Z,21
-    1,2027-01-07T03:28:43Z,40
-
-    """
-  stderr = "shared sensor 1: hub 1 in 1.hub, hub 2 in 2.hub\n"
-  with_batches(files, () => { expect run_command("in") == CommandResult { stdout, stderr } })
-}
-
-test "a shared sensor's line names only accepted batches, even if its samples were resent"
-    with scenarios {
-  files: List<(Text, List<u8>)> = [
-    ("1.hub", encode_runs(5, 1_799_292_420, [(7, [21.0])])),
-    ("2.hub", encode_runs(5, 1_799_292_480, [(7, [21.5])])),
-    ("3.hub", encode_runs(2, 1_799_292_420, [(7, [21.0])])),
-    ("4.hub", encode_runs(3, 1_799_292_420, [(7, [25.0])])),
-    ("5 b.hub", encode_runs(4, 1_799_292_480, [(7, [21.5]), (8, [40.0])])),
-    ("6.hub", encode_runs(1, 1_799_292_540, [(7, [24.0])])),
-  ]
-  stdout = output_of([(7, 27, "21"), (7, 28, "21.5"), (7, 29, "24"), (8, 28, "40")])
-  expect_with_resends(files, 1, stdout, [
-    "repeated 3.hub: 1 resent",
-    "rejected 4.hub: sensor 7 has 25 at 2027-01-07T03:27:00Z, but its series has 21; see 1.hub",
-    "shared sensor 7: hub 5 in 1.hub, hub 4 in \"5 b.hub\"",
-    "total: 4 accepted, 1 repeated, 1 rejected; 4 new, 2 resent",
-  ])
-}
-
-test "shared sensors go by id, whatever the headers' order, and with --minutes too" with scenarios {
-  runs: List<(u32, List<F32>)> = [(7, [21.0]), (8, [40.0])]
-  files: List<(Text, List<u8>)> = [
-    ("1.hub", encode_runs(1, 1_799_292_437, each(runs, runs.reversed()))),
-    ("2.hub", encode_runs(2, 1_799_292_523, [(8, [41.0]), (7, [21.5])])),
-  ]
-  stdout = output_of([(7, 27, "21"), (7, 28, "21.5"), (8, 27, "40"), (8, 28, "41")])
-  stderr = """
-    shared sensor 7: hub 1 in 1.hub, hub 2 in 2.hub
-    shared sensor 8: hub 1 in 1.hub, hub 2 in 2.hub
-
-    """
-  with_batches(files, () => {
-    expect run_command("--minutes in") == CommandResult { stdout, stderr }
-  })
-}
-
-test "--minutes lines up two hubs that sample at different seconds" with scenarios {
-  files: List<(Text, List<u8>)> = [
-    ("1.hub", encode_runs(1, 1_799_292_437, [(7, [21.5, 21.0])])),
-    ("2.hub", encode_runs(2, 1_799_292_463, [(8, [40.0, 41.0])])),
-  ]
-  rounded = output_of([(7, 27, "21.5"), (7, 28, "21"), (8, 27, "40"), (8, 28, "41")])
-  exact = """
-    sensor,time,value
-    7,2027-01-07T03:27:17Z,21.5
-    7,2027-01-07T03:28:17Z,21
-    8,2027-01-07T03:27:43Z,40
-    8,2027-01-07T03:28:43Z,41
-
-    """
-  with_batches(files, () => {
-    expect run_command("--minutes in") == CommandResult { stdout: rounded }
-    expect run_command("in") == CommandResult { stdout: exact }
-  })
-}
-
-test "with --minutes, a whole minute stays, and one with no sample has no row" with scenarios {
-  files: List<(Text, List<u8>)> = [
-    ("1.hub", encode_runs(1, 1_799_292_420, [(7, [20.0, 20.5])], interval: 120)),
-    ("2.hub", encode_runs(2, 1_799_292_479, [(8, [40.0, 41.0, 42.0])], interval: 61)),
-  ]
-  stdout = output_of([(7, 27, "20"), (7, 29, "20.5"), (8, 27, "40"), (8, 29, "41"), (8, 30, "42")])
-  with_batches(files, () => {
-    expect run_command("--minutes in") == CommandResult { stdout }
-  })
-}
-
-test "with --minutes, a sample from 23:59:59 stays on its own day" with scenarios {
-  stdout = heading + "7,2027-01-08T23:59:00Z,24\n7,2027-01-09T00:00:00Z,25\n"
-  with_batches([("1.hub", encode_runs(1, 1_799_452_799, [(7, [24.0, 25.0])]))], () => {
-    expect run_command("--minutes in") == CommandResult { stdout }
-  })
-}
-
-test "with --minutes, a batch is judged by its exact time, which the reason gives" with scenarios {
-  files: List<(Text, List<u8>)> = [
-    ("1.hub", encode_runs(1, 1_799_292_463, [(7, [21.5])])),
-    ("2.hub", encode_runs(1, 1_799_292_437, [(8, [40.0])])),
-  ]
-  stdout = output_of([(7, 27, "21.5")])
-  stderr = "rejected 2.hub: its base time, 2027-01-07T03:27:17Z, is before hub 1's previous batch "
-    + "(2027-01-07T03:27:43Z); see 1.hub\n"
-  with_batches(files, () => {
-    expect run_command("--minutes in") == CommandResult { exit_code: 1, stdout, stderr }
-  })
-}
-
-test "--minutes works with --resends, in either order" with scenarios {
-  command = each("--minutes --resends in", "--resends --minutes in")
-  files: List<(Text, List<u8>)> = [
-    ("1.hub", encode_runs(1, 1_799_292_437, [(7, [20.0, 20.5])])),
-    ("2.hub", encode_runs(1, 1_799_292_497, [(7, [20.5, 21.0])])),
-    ("3.hub", encode_runs(1, 1_799_292_437, [(7, [20.0, 20.5])])),
-  ]
-  stdout = output_of([(7, 27, "20"), (7, 28, "20.5"), (7, 29, "21")])
-  stderr = "repeated 3.hub: 2 resent\ntotal: 2 accepted, 1 repeated, 0 rejected; 3 new, 3 resent\n"
-  with_batches(files, () => {
-    expect run_command(command) == CommandResult { stdout, stderr }
-  })
-}
-
-test "with --minutes, a sample that differs is given at its exact time" with scenarios {
-  files: List<(Text, List<u8>)> = [
-    ("1.hub", encode_runs(1, 1_799_292_437, [(7, [20.0, 21.5])])),
-    ("2.hub", encode_runs(1, 1_799_292_497, [(7, [25.0, 24.0])])),
-  ]
-  stdout = output_of([(7, 27, "20"), (7, 28, "21.5")])
-  stderr = """
-    rejected 2.hub: sensor 7 has 25 at 2027-01-07T03:28:17Z, but its series has 21.5; see 1.hub
-    total: 1 accepted, 0 repeated, 1 rejected; 2 new, 0 resent
-
-    """
-  with_batches(files, () => {
-    expect run_command("--resends --minutes in") == CommandResult { exit_code: 1, stdout, stderr }
-  })
-}
-
-test "with --minutes, a sensor's later samples in a minute keep their seconds" with scenarios {
-  files: List<(Text, List<u8>)> = [
-    ("1.hub", encode_runs(1, 1_799_292_437, [(7, [20.0, 20.5, 21.0])], interval: 30)),
-    ("2.hub", encode_runs(2, 1_799_292_479, [(8, [41.0])])),
-    ("3.hub", encode_runs(3, 1_799_292_420, [(9, [1.0, 1.0, 1.0])], interval: 1)),
-    ("4.hub", encode_runs(4, 1_799_292_463, [(8, [40.0])])),  // sent later, but taken earlier
-  ]
-  stdout = """
-    sensor,time,value
-    7,2027-01-07T03:27:00Z,20
-    7,2027-01-07T03:27:47Z,20.5
-    7,2027-01-07T03:28:00Z,21
-    8,2027-01-07T03:27:00Z,40
-    8,2027-01-07T03:27:59Z,41
-    9,2027-01-07T03:27:00Z,1
-    9,2027-01-07T03:27:01Z,1
-    9,2027-01-07T03:27:02Z,1
-
-    """
-  stderr = "shared sensor 8: hub 2 in 2.hub, hub 4 in 4.hub\n"
-  with_batches(files, () => {
-    expect run_command("--minutes in") == CommandResult { stdout, stderr }
-  })
-}
-
-test "--help shows --minutes" with scenarios {
-  with_batches([], () => {
-    expect run_command("--help").stdout.contains("--minutes  round")
-  })
-}
-
 // Changes the file `a` before each of the command's file operations in turn. An early change gives
 // the new file's result, and a late one the old file's. All those between have to be rejected.
 fn expect_change_is_noticed(

@@ -1,6 +1,6 @@
 // A plain model of --minutes, which works on the text that's printed without it.
 import server/scenarios { CommandResult, run_command }
-import ../fixtures { encode_runs }
+import ../fixtures { at, encode_runs }
 import ../main { heading, with_batches }
 import ./model_parts { Few, Several }
 
@@ -22,7 +22,7 @@ fn model_minutes(stdout: Str) -> Text {
 data Timing { hub: Few, sensor: Few, start: Several, shift: Few, extra_samples: Few, gap: Several }
 
 fn Timing.bytes(self) -> List<u8> {
-  base = u32(1_799_452_739 + 20 * Int(@start) + @shift)  // from 23:58:59
+  base = at("23:58:59", day: "2027-01-08") + 20 * u32(@start) + @shift
   values = List.filled_by(@extra_samples + 1, i => F32(20 + i))
   encode_runs(@hub, base, [(@sensor, values)], interval: 20 * u16(@gap))
 }
