@@ -35,6 +35,23 @@ test "names are ordered byte by byte, and not by case, number or language" with 
   expect run_on(files.reversed()) == result_of(0, rows)
 }
 
+test "a number that isn't padded is taken out of turn, and may be backward" with scenarios {
+  files: Files = [
+    ("9.hub", encode_runs(1, at("03:27:00"), [(9, [20.0])])),
+    ("10.hub", encode_runs(1, at("03:28:00"), [(10, [40.0])])),
+    ("11.hub", encode_runs(1, at("03:28:00"), [(9, [21.0])])),
+  ]
+  rows = [
+    "9,2027-01-07T03:28:00Z,21",
+    "10,2027-01-07T03:28:00Z,40",
+  ]
+  stderr = [
+    "rejected 9.hub: its base time, 2027-01-07T03:27:00Z, is before hub 1's previous batch "
+      + "(2027-01-07T03:28:00Z); see 11.hub",
+  ]
+  expect run_on(files) == result_of(1, rows, stderr)
+}
+
 test "the earlier file's name is written just as a rejected file's is" with scenarios {
   name = each(
     "1.hub",
