@@ -45,7 +45,7 @@ pub type Outcome {
 
   // The series hold every sample of a batch that wasn't rejected, with the bits that it sent.
   claim every verdict in @verdicts {
-    if verdict.fate is :accepted(batch) | :repeated(batch) { @merged.holds_all(batch) }
+    if verdict.fate is :accepted(batch) | :repeated(batch) { @merged.holds_batch(batch) }
   }
 
   // An entry whose name begins with a dot gives no samples, so it can't be in another's way.

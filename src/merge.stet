@@ -1,4 +1,4 @@
-// Merges batches into one series for each sensor, and refuses those that conflict with earlier
+// Merges batches into one series for each sensor, and rejects those that conflict with earlier
 // ones.
 import half { F16 }
 import ./batch { Batch, Run, Sample, Time, format_time, format_value }
@@ -23,7 +23,7 @@ pub type Merged {
 
   // The series hold every sample of the accepted batches, and nothing else.
   claim every it in @accepted {
-    every run in it.batch.runs { @holds(run) }
+    every run in it.batch.runs { @holds_run(run) }
   }
   claim every sensor: u32, time: Time {
     if @held_at(sensor, time) is some(held) { is_first_with(@accepted, held.source, sensor, time) }
@@ -88,11 +88,11 @@ pub spec fn Conflict.is_true_of(
         is_last_from(accepted, at, hub) and it.batch.base == previous and it.name == see
       }
     :clash(sensor, time, see) => not allows_resends
-      and is_clear_until(batch, sensor, time, accepted, allows_resends)
+      and has_no_conflict_before(batch, sensor, time, accepted, allows_resends)
       and has_sample(batch, sensor, time)
       and any at, it in accepted { is_first_with(accepted, at, sensor, time) and it.name == see }
     :differs(sensor, time, sent, kept, see) => allows_resends
-      and is_clear_until(batch, sensor, time, accepted, allows_resends)
+      and has_no_conflict_before(batch, sensor, time, accepted, allows_resends)
       and sent != kept
       and has_bits(batch, sensor, time, sent)
       and any at, it in accepted {
@@ -103,9 +103,9 @@ pub spec fn Conflict.is_true_of(
   }
 }
 
-// Nothing refuses the batch before this sample: not its base time, not a sensor that its header
+// Nothing rejects the batch before this sample: not its base time, not a sensor that its header
 // lists earlier, and not an earlier time.
-spec fn is_clear_until(
+spec fn has_no_conflict_before(
   batch: Batch,
   sensor: u32,
   time: Time,
@@ -117,13 +117,18 @@ spec fn is_clear_until(
       run.sensor == sensor and every i in 0..=at {
         every sample in batch.runs[i].samples {
           (i == at and sample.time >= time)
-            or is_clear(batch.runs[i].sensor, sample, accepted, allows_resends)
+            or has_no_conflict_at(batch.runs[i].sensor, sample, accepted, allows_resends)
         }
       }
     }
 }
 
-spec fn is_clear(sensor: u32, sample: Sample, accepted: [Accepted], allows_resends: Bool) -> Bool {
+spec fn has_no_conflict_at(
+  sensor: u32,
+  sample: Sample,
+  accepted: [Accepted],
+  allows_resends: Bool,
+) -> Bool {
   every it in accepted {
     not has_sample(it.batch, sensor, sample.time)
       or (allows_resends and has_bits(it.batch, sensor, sample.time, sample.value.bits()))
@@ -215,28 +220,34 @@ spec fn held_in(series: Map<u32, Series>, sensor: u32, time: Time) -> Held? {
   if series.get(sensor) is some(found) { found.held_at(time) } else { none }
 }
 
-spec fn Merged.is_backward(self, batch: Batch) -> Bool {
-  @previous.get(batch.hub) is some(last) and batch.base < last.base
-}
-
-spec fn Merged.has_room_for(self, run: Run) -> Bool {
-  every sample in run.samples { @fits(run.sensor, sample) }
-}
-
-spec fn Merged.fits(self, sensor: u32, sample: Sample) -> Bool {
-  @value_at(sensor, sample.time) is none or (@allows_resends and @has(sensor, sample))
-}
-
-spec fn Merged.holds(self, run: Run) -> Bool {
-  every sample in run.samples { @has(run.sensor, sample) }
-}
-
-spec fn Merged.has(self, sensor: u32, sample: Sample) -> Bool {
+// The series have this sample already, with the same bits.
+spec fn Merged.holds_sample(self, sensor: u32, sample: Sample) -> Bool {
   identical(@value_at(sensor, sample.time), some(sample.value))
 }
 
-pub spec fn Merged.holds_all(self, batch: Batch) -> Bool {
-  every run in batch.runs { @holds(run) }
+spec fn Merged.holds_run(self, run: Run) -> Bool {
+  every sample in run.samples { @holds_sample(run.sensor, sample) }
+}
+
+pub spec fn Merged.holds_batch(self, batch: Batch) -> Bool {
+  every run in batch.runs { @holds_run(run) }
+}
+
+// The sample's time is free, or else it's a resend and those are allowed.
+spec fn Merged.can_take_sample(self, sensor: u32, sample: Sample) -> Bool {
+  @value_at(sensor, sample.time) is none or (@allows_resends and @holds_sample(sensor, sample))
+}
+
+spec fn Merged.can_take_run(self, run: Run) -> Bool {
+  every sample in run.samples { @can_take_sample(run.sensor, sample) }
+}
+
+spec fn Merged.can_take_batch(self, batch: Batch) -> Bool {
+  not @is_backward(batch) and every run in batch.runs { @can_take_run(run) }
+}
+
+spec fn Merged.is_backward(self, batch: Batch) -> Bool {
+  @previous.get(batch.hub) is some(last) and batch.base < last.base
 }
 
 spec fn covers(run: Run, sensor: u32, time: Time) -> Bool {
@@ -347,18 +358,16 @@ pub fn Merged.add(edit self, name: Str, batch: Batch) -> Added {
   // A batch is repeated exactly when resends are allowed, and all its samples are resent.
   claim (succeeds and result == :repeated) == (@allows_resends and repeats(batch, old @accepted))
 
-  // Any other is refused only for a conflict. Neither kind leaves a trace.
-  claim succeeds
-    == old ((@allows_resends and @holds_all(batch))
-      or (not @is_backward(batch) and every run in batch.runs { @has_room_for(run) }))
+  // Any other is rejected only for a conflict. Neither kind leaves a trace.
+  claim succeeds == old ((@allows_resends and @holds_batch(batch)) or @can_take_batch(batch))
   claim if fails or result == :repeated { identical(self, old self) }
   claim if fails conflict { conflict.is_true_of(batch, @accepted, @allows_resends) }
   claim if succeeds and result == :accepted {
     identical(@accepted, old @accepted + [Accepted { name, batch }])
   }
 
-  // Unless it's refused, each sample is in its own sensor's series. Nothing else appears anywhere.
-  claim if succeeds { @holds_all(batch) }
+  // Unless it's rejected, each sample is in its own sensor's series. Nothing else appears anywhere.
+  claim if succeeds { @holds_batch(batch) }
   claim every sensor: u32, time: Time {
     identical(@value_at(sensor, time), (old self).value_at(sensor, time))
       or any run in batch.runs { covers(run, sensor, time) }
@@ -389,14 +398,14 @@ pub fn Merged.add(edit self, name: Str, batch: Batch) -> Added {
 }
 
 fn Merged.is_all_resent(self, run: Run) -> Bool {
-  claim result == @holds(run)
+  claim result == @holds_run(run)
 
   series = @series.get(run.sensor) else return run.samples.is_empty()
   run.samples.all(sample => series.get(sample.time)?.value.bits() == sample.value.bits())
 }
 
 fn Merged.check(self, batch: Batch) {
-  claim succeeds == (not @is_backward(batch) and every run in batch.runs { @has_room_for(run) })
+  claim succeeds == @can_take_batch(batch)
   claim if fails conflict {
     if @is_backward(batch) {
       conflict is :backward(hub, base, previous, see)
@@ -407,8 +416,8 @@ fn Merged.check(self, batch: Batch) {
         and see == @names[last.source]
     } else {
       any at, run in batch.runs {
-        @is_first_misfit(conflict, run)
-          and every earlier in 0..at { @has_room_for(batch.runs[earlier]) }
+        @is_first_conflict_in(conflict, run)
+          and every earlier in 0..at { @can_take_run(batch.runs[earlier]) }
       }
     }
   }
@@ -420,14 +429,15 @@ fn Merged.check(self, batch: Batch) {
   for run in batch.runs { @check_run(run) }
 }
 
-spec fn Merged.is_first_misfit(self, conflict: Conflict, run: Run) -> Bool {
+spec fn Merged.is_first_conflict_in(self, conflict: Conflict, run: Run) -> Bool {
   any sample in run.samples {
-    @is_misfit(conflict, run.sensor, sample)
-      and every other in run.samples { other.time >= sample.time or @fits(run.sensor, other) }
+    @is_conflict_at(conflict, run.sensor, sample) and every other in run.samples {
+      other.time >= sample.time or @can_take_sample(run.sensor, other)
+    }
   }
 }
 
-spec fn Merged.is_misfit(self, conflict: Conflict, sensor: u32, sample: Sample) -> Bool {
+spec fn Merged.is_conflict_at(self, conflict: Conflict, sensor: u32, sample: Sample) -> Bool {
   held = @held_at(sensor, sample.time) else return false
   (sent, kept) = (sample.value.bits(), held.value.bits())
   held.source < @names.size
@@ -439,8 +449,8 @@ spec fn Merged.is_misfit(self, conflict: Conflict, sensor: u32, sample: Sample) 
 }
 
 fn Merged.check_run(self, run: Run) {
-  claim succeeds == @has_room_for(run)
-  claim if fails conflict { @is_first_misfit(conflict, run) }
+  claim succeeds == @can_take_run(run)
+  claim if fails conflict { @is_first_conflict_in(conflict, run) }
 
   series = @series.get(run.sensor) else return
   for sample in run.samples {
@@ -525,7 +535,7 @@ fn with_sender(senders: Senders?, sender: Sender) -> Senders {
 }
 
 // With resends allowed, a copy of a batch changes nothing, whatever came between the two. It's
-// refused only if the original was, so it can't change the exit code either. Only proofs use this.
+// rejected only if the original was, so it can't change the exit code either. Only proofs use this.
 pub fn copy_is_harmless(
   take merged: Merged,
   original: Accepted,
@@ -535,24 +545,21 @@ pub fn copy_is_harmless(
   require merged.allows_resends
   claim result
 
-  was_refused = merged.refuses(original.name, original.batch)
+  was_rejected = not merged.try_add(original.name, original.batch)
   for other in between {
-    invariant merged.holds_all(original.batch)
-      or (was_refused and merged.is_blocked(original.batch))
+    invariant merged.holds_batch(original.batch)
+      or (was_rejected and not merged.can_take_batch(original.batch))
 
-    _ = merged.refuses(other.name, other.batch)
+    _ = merged.try_add(other.name, other.batch)
   }
 
   spec before = merged
-  is_refused = merged.refuses(name, original.batch)
-  proof_only(identical(merged, before) and (was_refused or not is_refused))
+  is_rejected = not merged.try_add(name, original.batch)
+  proof_only(identical(merged, before) and (was_rejected or not is_rejected))
 }
 
-fn Merged.refuses(edit self, name: Str, batch: Batch) -> Bool {
-  _ = @add(name, batch) catch _ { return true }
-  false
-}
-
-spec fn Merged.is_blocked(self, batch: Batch) -> Bool {
-  @is_backward(batch) or any run in batch.runs { not @has_room_for(run) }
+// Returns false if the batch is rejected.
+fn Merged.try_add(edit self, name: Str, batch: Batch) -> Bool {
+  _ = @add(name, batch) catch _ { return false }
+  true
 }
