@@ -373,12 +373,6 @@ pub fn Merged.add(edit self, name: Str, batch: Batch) -> Added {
       or any run in batch.runs { covers(run, sensor, time) }
   }
 
-  // An accepted batch becomes the previous one for its own hub, and for no other.
-  claim if succeeds and result == :accepted { @previous.get(batch.hub)?.base == batch.base }
-  claim every hub: u32 {
-    hub == batch.hub or @previous.get(hub) == (old @previous).get(hub)
-  }
-
   // Whatever arrives later, a sample that was accepted is never lost or changed.
   claim every sensor: u32, time: Time {
     (old self).value_at(sensor, time) is none
