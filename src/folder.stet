@@ -2,9 +2,11 @@
 import io
 import system { FsError, unquoted_line }
 import ./batch { Batch, decodes_to, has_fault, is_undecodable, is_unreadable }
+import ./conflicts { Conflict }
 import ./decoder { Decoder, Undecodable }
+import ./history { Accepted, repeats }
 import ./layout { Fault }
-import ./merge { Accepted, Conflict, Merged, repeats }
+import ./merge { Merged }
 
 pub type Reason =
   | dot_name

@@ -1,10 +1,11 @@
 // Merges batches into one series for each sensor, and rejects those that conflict with earlier
 // ones.
 import half { F16 }
-import ./batch { Batch, Run, Sample, Time, format_time, format_value }
+import ./batch { Batch, Run, Sample, Time }
+import ./conflicts { Conflict }
+import ./history { Accepted, covers, has_sample, is_first_with, is_last_from, repeats }
 import ./series { Held, Series, Source }
 
-pub data Accepted { name: Text, batch: Batch }
 data Previous { base: u32, source: Source }
 
 // The first accepted batch that lists a sensor, and the first from another hub that does.
@@ -46,118 +47,6 @@ pub type Merged {
       can_follow(@accepted[i].batch, @accepted[j].batch, @allows_resends)
     }
   }
-
-// `see` is the name of the earlier batch's file, and `sent` and `kept` are two samples' bits.
-pub type Conflict =
-  | backward(hub: u32, base: u32, previous: u32, see: Text)
-  | clash(sensor: u32, time: Time, see: Text)
-  | differs(sensor: u32, time: Time, sent: u16, kept: u16, see: Text)
-
-// A LogLine quotes and escapes the name, unless it's a plain word.
-Conflict is Shown {
-  fn text(self) -> LogLine {
-    match self {
-      :backward(hub, base, previous, see) => {
-        (own, earlier) = (format_time(base), format_time(previous))
-        "its base time, {own}, is before hub {hub}'s previous batch ({earlier}); see {see}"
-      }
-      :clash(sensor, time, see) =>
-        "sensor {sensor} already has a sample at {format_time(time)}; see {see}"
-      :differs(sensor, time, sent, kept, see) => {
-        (own, earlier) = (format_value(F16.from_bits(sent)), format_value(F16.from_bits(kept)))
-        "sensor {sensor} has {own} at {format_time(time)}, but its series has {earlier}; see {see}"
-      }
-    }
-  }
-}
-
-// Whether the batch really has this conflict with the batches that were accepted before it, and no
-// earlier rule applies.
-pub spec fn Conflict.is_true_of(
-  self,
-  batch: Batch,
-  accepted: [Accepted],
-  allows_resends: Bool,
-) -> Bool {
-  opaque
-  not (allows_resends and repeats(batch, accepted)) and match self {
-    :backward(hub, base, previous, see) => hub == batch.hub
-      and base == batch.base
-      and base < previous
-      and any at, it in accepted {
-        is_last_from(accepted, at, hub) and it.batch.base == previous and it.name == see
-      }
-    :clash(sensor, time, see) => not allows_resends
-      and has_no_conflict_before(batch, sensor, time, accepted, allows_resends)
-      and has_sample(batch, sensor, time)
-      and any at, it in accepted { is_first_with(accepted, at, sensor, time) and it.name == see }
-    :differs(sensor, time, sent, kept, see) => allows_resends
-      and has_no_conflict_before(batch, sensor, time, accepted, allows_resends)
-      and sent != kept
-      and has_bits(batch, sensor, time, sent)
-      and any at, it in accepted {
-        is_first_with(accepted, at, sensor, time)
-          and has_bits(it.batch, sensor, time, kept)
-          and it.name == see
-      }
-  }
-}
-
-// Nothing rejects the batch before this sample: not its base time, not a sensor that its header
-// lists earlier, and not an earlier time.
-spec fn has_no_conflict_before(
-  batch: Batch,
-  sensor: u32,
-  time: Time,
-  accepted: [Accepted],
-  allows_resends: Bool,
-) -> Bool {
-  (every it in accepted { it.batch.hub != batch.hub or it.batch.base <= batch.base })
-    and any at, run in batch.runs {
-      run.sensor == sensor and every i in 0..=at {
-        every sample in batch.runs[i].samples {
-          (i == at and sample.time >= time)
-            or has_no_conflict_at(batch.runs[i].sensor, sample, accepted, allows_resends)
-        }
-      }
-    }
-}
-
-spec fn has_no_conflict_at(
-  sensor: u32,
-  sample: Sample,
-  accepted: [Accepted],
-  allows_resends: Bool,
-) -> Bool {
-  every it in accepted {
-    not has_sample(it.batch, sensor, sample.time)
-      or (allows_resends and has_bits(it.batch, sensor, sample.time, sample.value.bits()))
-  }
-}
-
-// Each of the batch's samples came in an accepted batch too, with the same bits.
-pub spec fn repeats(batch: Batch, accepted: [Accepted]) -> Bool {
-  opaque
-  every run in batch.runs {
-    every sample in run.samples {
-      any it in accepted {
-        has_bits(it.batch, run.sensor, sample.time, sample.value.bits())
-      }
-    }
-  }
-}
-
-spec fn is_last_from(accepted: [Accepted], at: Int, hub: u32) -> Bool {
-  0 <= at < accepted.size
-    and accepted[at].batch.hub == hub
-    and every later in at + 1..accepted.size { accepted[later].batch.hub != hub }
-}
-
-spec fn is_first_with(accepted: [Accepted], at: Int, sensor: u32, time: Time) -> Bool {
-  0 <= at < accepted.size
-    and has_sample(accepted[at].batch, sensor, time)
-    and every earlier in 0..at { not has_sample(accepted[earlier].batch, sensor, time) }
-}
 
 spec fn lists(batch: Batch, sensor: u32) -> Bool {
   any run in batch.runs { run.sensor == sensor }
@@ -201,17 +90,6 @@ spec fn can_follow(later: Batch, earlier: Batch, allows_resends: Bool) -> Bool {
     })
 }
 
-spec fn has_bits(batch: Batch, sensor: u32, time: Time, bits: u16) -> Bool {
-  any run in batch.runs {
-    run.sensor == sensor
-      and any sample in run.samples { sample.time == time and sample.value.bits() == bits }
-  }
-}
-
-spec fn has_sample(batch: Batch, sensor: u32, time: Time) -> Bool {
-  any run in batch.runs { covers(run, sensor, time) }
-}
-
 pub spec fn Merged.value_at(self, sensor: u32, time: Time) -> F16? { @held_at(sensor, time)?.value }
 
 spec fn Merged.held_at(self, sensor: u32, time: Time) -> Held? { held_in(@series, sensor, time) }
@@ -248,10 +126,6 @@ spec fn Merged.can_take_batch(self, batch: Batch) -> Bool {
 
 spec fn Merged.is_backward(self, batch: Batch) -> Bool {
   @previous.get(batch.hub) is some(last) and batch.base < last.base
-}
-
-spec fn covers(run: Run, sensor: u32, time: Time) -> Bool {
-  run.sensor == sensor and any sample in run.samples { sample.time == time }
 }
 
 pub fn Merged.new(allows_resends: Bool) -> Merged {
