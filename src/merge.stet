@@ -6,6 +6,8 @@ import ./conflicts { Conflict }
 import ./history { Accepted, covers, has_sample, is_first_with, is_last_from, repeats }
 import ./series { Held, Series, Source }
 
+part merge_copies
+
 data Previous { base: u32, source: Source }
 
 // The first accepted batch that lists a sensor, and the first from another hub that does.
@@ -400,34 +402,4 @@ fn with_sender(senders: Senders?, sender: Sender) -> Senders {
   } else {
     known
   }
-}
-
-// With resends allowed, a copy of a batch changes nothing, whatever came between the two. It's
-// rejected only if the original was, so it can't change the exit code either. Only proofs use this.
-pub fn copy_is_harmless(
-  take merged: Merged,
-  original: Accepted,
-  between: [Accepted],
-  name: Str,
-) -> ProofOnly<Bool> {
-  require merged.allows_resends
-  claim result
-
-  was_rejected = not merged.try_add(original.name, original.batch)
-  for other in between {
-    invariant merged.holds_batch(original.batch)
-      or (was_rejected and not merged.can_take_batch(original.batch))
-
-    _ = merged.try_add(other.name, other.batch)
-  }
-
-  spec before = merged
-  is_rejected = not merged.try_add(name, original.batch)
-  proof_only(identical(merged, before) and (was_rejected or not is_rejected))
-}
-
-// Returns false if the batch is rejected.
-fn Merged.try_add(edit self, name: Str, batch: Batch) -> Bool {
-  _ = @add(name, batch) catch _ { return false }
-  true
 }
