@@ -7,7 +7,8 @@ import io
 import unix { Stderr }
 import ./csv_output
 import ./folder { Notice, Outcome, Total, merge_folder }
-import ./merge { Merged, Shared, are_shared_in }
+import ./merge { Merged }
+import ./sharing { Shared, are_shared_in }
 
 // Merges a folder of hub batches into one time series for each sensor.
 data Options {

@@ -5,21 +5,18 @@ import ./batch { Batch, Run, Sample, Time }
 import ./conflicts { Conflict }
 import ./history { Accepted, covers, has_sample, is_first_with, is_last_from, repeats }
 import ./series { Held, Series, Source }
+import ./sharing { Shared, Sharing, are_shared_in }
 
 part merge_copies
 
 data Previous { base: u32, source: Source }
 
-// The first accepted batch that lists a sensor, and the first from another hub that does.
-data Senders { first: Sender, other: Sender? }
-data Sender { hub: u32, source: Source }
-
 pub type Merged {
   pub readonly allows_resends: Bool,
   pub readonly series: Map<u32, Series>,  // by sensor
   previous: Map<u32, Previous>,           // by hub
-  senders: Map<u32, Senders>,             // by sensor
-  names: List<Text>,                      // by source
+  sharing: Sharing,
+  names: List<Text>,  // by source
   pub readonly accepted: ProofOnly<List<Accepted>>,
 }
   claim @names == @accepted.map(it => it.name)
@@ -41,7 +38,7 @@ pub type Merged {
     }
   }
 
-  claim every sensor: u32 { are_senders_of(@senders.get(sensor), sensor, @accepted) }
+  claim @sharing.agrees_with(@accepted)
 
   // Among the accepted batches, no hub goes back in time, and only a resend shares a sample's row.
   claim every i in 0..@accepted.size {
@@ -49,41 +46,6 @@ pub type Merged {
       can_follow(@accepted[i].batch, @accepted[j].batch, @allows_resends)
     }
   }
-
-spec fn lists(batch: Batch, sensor: u32) -> Bool {
-  any run in batch.runs { run.sensor == sensor }
-}
-
-// This batch is the first that lists the sensor, apart from any from the hub that's left out.
-spec fn is_first_to_list(accepted: [Accepted], at: Int, sensor: u32, left_out: u32?) -> Bool {
-  0 <= at < accepted.size
-    and lists(accepted[at].batch, sensor)
-    and accepted[at].batch.hub != left_out
-    and is_only_from(left_out, sensor, accepted, at)
-}
-
-// Before the limit, no other hub's batch lists the sensor.
-spec fn is_only_from(hub: u32?, sensor: u32, accepted: [Accepted], limit: Int) -> Bool {
-  every at, it in accepted {
-    if at < limit and lists(it.batch, sensor) { it.batch.hub == hub }
-  }
-}
-
-spec fn are_senders_of(senders: Senders?, sensor: u32, accepted: [Accepted]) -> Bool {
-  opaque
-  known = senders else return is_only_from(none, sensor, accepted, accepted.size)
-  is_sender_of(known.first, sensor, accepted, none)
-    and if known.other is some(other) {
-      is_sender_of(other, sensor, accepted, known.first.hub)
-    } else {
-      is_only_from(known.first.hub, sensor, accepted, accepted.size)
-    }
-}
-
-spec fn is_sender_of(sender: Sender, sensor: u32, accepted: [Accepted], left_out: u32?) -> Bool {
-  is_first_to_list(accepted, sender.source, sensor, left_out)
-    and accepted[sender.source].batch.hub == sender.hub
-}
 
 spec fn can_follow(later: Batch, earlier: Batch, allows_resends: Bool) -> Bool {
   (later.hub != earlier.hub or later.base >= earlier.base)
@@ -138,7 +100,7 @@ pub fn Merged.new(allows_resends: Bool) -> Merged {
     allows_resends,
     series: Map(),
     previous: Map(),
-    senders: Map(),
+    sharing: Sharing.new(),
     names: [],
     accepted: proof_only([]),
   }
@@ -162,68 +124,10 @@ pub fn Merged.sample_count(self) -> Int {
   count
 }
 
-// A sensor that's listed in accepted batches of more than one hub.
-pub data Shared { sensor: u32, first: Origin, other: Origin }
-pub data Origin { hub: u32, name: Text }
-
-// Each sensor that accepted batches of several hubs list is there once, in order, and no other is.
-pub spec fn are_shared_in(found: [Shared], accepted: [Accepted]) -> Bool {
-  opaque
-  (every i in 1..found.size { found[i - 1].sensor < found[i].sensor })
-    and (every sensor: u32 {
-      (any it in found { it.sensor == sensor }) == has_several_hubs(sensor, accepted)
-    })
-    and every it in found { is_shared(it, accepted) }
-}
-
-spec fn is_shared(it: Shared, accepted: [Accepted]) -> Bool {
-  is_origin_of(it.first, it.sensor, accepted, none)
-    and is_origin_of(it.other, it.sensor, accepted, it.first.hub)
-}
-
-spec fn has_several_hubs(sensor: u32, accepted: [Accepted]) -> Bool {
-  any a in accepted {
-    any b in accepted {
-      lists(a.batch, sensor) and lists(b.batch, sensor) and a.batch.hub != b.batch.hub
-    }
-  }
-}
-
-spec fn is_origin_of(origin: Origin, sensor: u32, accepted: [Accepted], left_out: u32?) -> Bool {
-  any at, it in accepted {
-    is_first_to_list(accepted, at, sensor, left_out)
-      and it.batch.hub == origin.hub
-      and it.name == origin.name
-  }
-}
-
 pub fn Merged.shared_sensors(self) -> List<Shared> {
   claim are_shared_in(result, @accepted)
 
-  var found = List<Shared>()
-  sensors = @senders.keys().sorted()
-  for done, sensor in sensors {
-    invariant every i in 1..found.size { found[i - 1].sensor < found[i].sensor }
-    invariant every it in found { done > 0 and it.sensor <= sensors[done - 1] }
-    invariant every it in found { is_shared(it, @accepted) }
-    invariant every i in 0..done {
-      if has_several_hubs(sensors[i], @accepted) {
-        any it in found { it.sensor == sensors[i] }
-      }
-    }
-
-    senders = @senders[sensor]
-    prove are_senders_of(senders, sensor, @accepted)
-    prove has_several_hubs(sensor, @accepted) == (senders.other is not none)
-    other = senders.other else continue
-    found.push(Shared { sensor, first: @origin(senders.first), other: @origin(other) })
-  }
-
-  found
-}
-
-fn Merged.origin(self, sender: Sender) -> Origin {
-  Origin { hub: sender.hub, name: @names[sender.source] }
+  @sharing.shared_sensors(@accepted)
 }
 
 pub type Added = accepted | repeated
@@ -260,7 +164,7 @@ pub fn Merged.add(edit self, name: Str, batch: Batch) -> Added {
   @check(batch)
   source = Source.of(@names.size) else panic("a billion batches don't fit in memory")
   add_runs(edit @series, batch, source)
-  add_senders(edit @senders, batch, source)
+  @sharing.add(name, batch)
   @previous[batch.hub] = Previous { base: batch.base, source }
   @names.push(name)
   @accepted = proof_only(@accepted + [Accepted { name, batch }])
@@ -369,37 +273,5 @@ fn add_runs(edit series: Map<u32, Series>, batch: Batch, source: Source) {
     }
 
     series.get_or_insert(run.sensor, Series.new()).add(run, source)
-  }
-}
-
-// The series can't tell this, since a resent sample keeps its first source.
-fn add_senders(edit senders: Map<u32, Senders>, batch: Batch, source: Source) {
-  claim every sensor: u32, earlier: List<Accepted>, name: Text {
-    if source == earlier.size and are_senders_of((old senders).get(sensor), sensor, earlier) {
-      are_senders_of(senders.get(sensor), sensor, earlier + [Accepted { name, batch }])
-    }
-  }
-
-  sender = Sender { hub: batch.hub, source }
-  for done, run in batch.runs {
-    invariant every sensor: u32 {
-      senders.get(sensor)
-        == if any i in 0..done { batch.runs[i].sensor == sensor } {
-          some(with_sender((old senders).get(sensor), sender))
-        } else {
-          (old senders).get(sensor)
-        }
-    }
-
-    senders[run.sensor] = with_sender(senders.get(run.sensor), sender)
-  }
-}
-
-fn with_sender(senders: Senders?, sender: Sender) -> Senders {
-  known = senders else return Senders { first: sender, other: none }
-  if known.other is none and known.first.hub != sender.hub {
-    Senders { ..known, other: sender }
-  } else {
-    known
   }
 }
