@@ -165,7 +165,7 @@ spec fn is_batch_of(batch: Batch, header: Header, payload: [u8]) -> Bool {
 spec fn is_run_of(run: Run, entry: Entry, base: Int, payload: [u8]) -> Bool {
   run.sensor == entry.sensor
     and run.samples.size == entry.count
-    and entry.offset + 2 * entry.count <= payload.size
+    and layout.end_of(entry) <= payload.size
     and every i in 0..run.samples.size {
       run.samples[i].time == base + i * entry.interval
         and run.samples[i].value.bits()

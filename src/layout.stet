@@ -12,7 +12,7 @@ pub type Fault =
   | zero_count(sensor: u32)
   | past_payload(sensor: u32, end: Int, payload_size: Int)
   | zero_interval(sensor: u32)
-  | repeated_sensor(sensor: u32)
+  | duplicate_sensor(sensor: u32)
   | overlap(first: u32, second: u32)
   | trailing_bytes(count: Int)
   | gap(count: Int, sensor: u32)
@@ -25,13 +25,16 @@ Fault is Shown {
       :past_payload(sensor, end, payload_size) =>
         "sensor {sensor}'s range runs past the payload (it needs {end} bytes of {payload_size})"
       :zero_interval(sensor) => "sensor {sensor} has several samples but an interval of zero"
-      :repeated_sensor(sensor) => "sensor {sensor} is listed twice"
+      :duplicate_sensor(sensor) => "sensor {sensor} is listed twice"
       :overlap(first, second) => "the ranges of sensors {first} and {second} overlap"
       :trailing_bytes(count) => "its payload has {count} bytes after its last range"
       :gap(count, sensor) => "its payload has {count} unused bytes before sensor {sensor}'s range"
     }
   }
 }
+
+// Where a range ends, for claims. It's kept apart from range_end, so that it checks that too.
+pub spec fn end_of(entry: Entry) -> Int { entry.offset + 2 * entry.count }
 
 pub spec fn is_possible(entries: [Entry], payload_size: Int) -> Bool {
   entries.size > 0
@@ -41,9 +44,7 @@ pub spec fn is_possible(entries: [Entry], payload_size: Int) -> Bool {
 }
 
 pub spec fn is_possible_alone(entry: Entry, payload_size: Int) -> Bool {
-  entry.count > 0
-    and entry.offset + 2 * entry.count <= payload_size
-    and (entry.interval > 0 or entry.count == 1)
+  entry.count > 0 and end_of(entry) <= payload_size and (entry.interval > 0 or entry.count == 1)
 }
 
 spec fn are_apart(entries: [Entry]) -> Bool {
@@ -52,13 +53,11 @@ spec fn are_apart(entries: [Entry]) -> Bool {
   }
 }
 
-spec fn is_apart(a: Entry, b: Entry) -> Bool {
-  a.offset + 2 * a.count <= b.offset or b.offset + 2 * b.count <= a.offset
-}
+spec fn is_apart(a: Entry, b: Entry) -> Bool { end_of(a) <= b.offset or end_of(b) <= a.offset }
 
 // Some range ends within 11 bytes of the payload's end, so whatever follows it is only padding.
 pub spec fn reaches_end(entries: [Entry], payload_size: Int) -> Bool {
-  any entry in entries { payload_size - (entry.offset + 2 * entry.count) <= 11 }
+  any entry in entries { payload_size - end_of(entry) <= 11 }
 }
 
 // Of any 12 bytes in a row before the limit, at least one is in a range.
@@ -69,9 +68,7 @@ pub spec fn has_no_gap(entries: [Entry], limit: Int) -> Bool {
 }
 
 spec fn is_any_used(entries: [Entry], start: Int, end: Int) -> Bool {
-  any entry in entries {
-    entry.offset < end and start < entry.offset + 2 * entry.count
-  }
+  any entry in entries { entry.offset < end and start < end_of(entry) }
 }
 
 pub spec fn is_sound(entries: [Entry], payload_size: Int) -> Bool {
@@ -101,7 +98,7 @@ pub proof fn lowering_is_noticed(entries: [Entry], payload_size: Size, at: Size,
     and is_sound(with_count(entries, at, count), payload_size))
 
   // The range's last 12 bytes are left unused.
-  spec end = entries[at].offset + 2 * entries[at].count
+  spec end = end_of(entries[at])
   prove if is_sound(entries, payload_size) {
     not is_any_used(with_count(entries, at, count), end - 12, end)
   }
@@ -120,13 +117,11 @@ pub spec fn Fault.is_true_of(self, entries: [Entry], payload_size: Int) -> Bool 
     :zero_count(sensor) => any entry in entries { entry.sensor == sensor and entry.count == 0 }
     :past_payload(sensor, end, size) => size == payload_size
       and end > size
-      and any entry in entries {
-        entry.sensor == sensor and entry.offset + 2 * entry.count == end
-      }
+      and any entry in entries { entry.sensor == sensor and end_of(entry) == end }
     :zero_interval(sensor) => any entry in entries {
       entry.sensor == sensor and entry.interval == 0 and entry.count > 1
     }
-    :repeated_sensor(sensor) => is_repeated(sensor, entries)
+    :duplicate_sensor(sensor) => is_listed_twice(sensor, entries)
     :overlap(first, second) => do_overlap(first, second, entries)
     :trailing_bytes(count) => is_possible(entries, payload_size)  // Any other fault comes first.
       and count >= 12
@@ -141,17 +136,17 @@ pub spec fn Fault.is_true_of(self, entries: [Entry], payload_size: Int) -> Bool 
 }
 
 spec fn is_first_gap(start: Int, end: Int, entries: [Entry]) -> Bool {
-  (start == 0 or any entry in entries { entry.offset + 2 * entry.count == start })
+  (start == 0 or any entry in entries { end_of(entry) == start })
     and not is_any_used(entries, start, end)
     and has_no_gap(entries, start)
 }
 
 spec fn is_last_end(end: Int, entries: [Entry]) -> Bool {
-  (any entry in entries { entry.offset + 2 * entry.count == end })
-    and every entry in entries { entry.offset + 2 * entry.count <= end }
+  (any entry in entries { end_of(entry) == end })
+    and every entry in entries { end_of(entry) <= end }
 }
 
-spec fn is_repeated(sensor: u32, entries: [Entry]) -> Bool {
+spec fn is_listed_twice(sensor: u32, entries: [Entry]) -> Bool {
   any i in 0..entries.size {
     any j in 0..i { entries[i].sensor == sensor and entries[j].sensor == sensor }
   }
@@ -166,7 +161,7 @@ spec fn do_overlap(first: u32, second: u32, entries: [Entry]) -> Bool {
 }
 
 spec fn share_a_byte(a: Entry, b: Entry) -> Bool {
-  max(a.offset, b.offset) < min(a.offset + 2 * a.count, b.offset + 2 * b.count)
+  max(a.offset, b.offset) < min(end_of(a), end_of(b))
 }
 
 pub fn check(entries: [Entry], payload_size: Size) {
@@ -175,7 +170,7 @@ pub fn check(entries: [Entry], payload_size: Size) {
 
   if entries.is_empty() { fail Fault.no_sensors }
   for entry in entries { check_alone(entry, payload_size) }
-  check_no_repeat(entries)
+  check_no_duplicate(entries)
   check_no_overlap(entries)
 }
 
@@ -191,10 +186,10 @@ fn check_alone(entry: Entry, payload_size: Size) {
 }
 
 // A sensor that's listed twice would have two samples at the base time.
-fn check_no_repeat(entries: [Entry]) {
+fn check_no_duplicate(entries: [Entry]) {
   claim succeeds == entries.all_distinct(entry => entry.sensor)
   claim if fails fault {
-    fault is :repeated_sensor(sensor) and is_repeated(sensor, entries)
+    fault is :duplicate_sensor(sensor) and is_listed_twice(sensor, entries)
   }
 
   var seen = Set<u32>()
@@ -203,7 +198,7 @@ fn check_no_repeat(entries: [Entry]) {
       any i in 0..at { entries[i].sensor == sensor }
     }
 
-    if seen.has(entry.sensor) { fail Fault.repeated_sensor(entry.sensor) }
+    if seen.has(entry.sensor) { fail Fault.duplicate_sensor(entry.sensor) }
     seen.add(entry.sensor)
   }
 }

@@ -10,7 +10,7 @@ test "each fault names its sensors" {
   expect check([entry(1, 0, 1), entry(2, 2, 0)], 4) fails :zero_count(2)
   expect check([entry(1, 0, 1), entry(2, 3, 1)], 4) fails :past_payload(2, 5, 4)
   expect check([entry(1, 0, 2, interval: 0)], 4) fails :zero_interval(1)
-  expect check([entry(1, 0, 1), entry(2, 2, 1), entry(1, 4, 1)], 6) fails :repeated_sensor(1)
+  expect check([entry(1, 0, 1), entry(2, 2, 1), entry(1, 4, 1)], 6) fails :duplicate_sensor(1)
   expect check([entry(1, 3, 1), entry(2, 8, 1), entry(3, 0, 2)], 10) fails :overlap(3, 1)
 }
 
