@@ -18,7 +18,7 @@ pub type Run { pub readonly sensor: u32, pub readonly samples: List<Sample> }
     every j in 0..i { @samples[j].time < @samples[i].time }
   }
 
-// A batch whose header has passed the layout check.
+// A batch whose header is sound, as layout.stet defines that.
 pub type Batch { pub readonly hub: u32, pub readonly base: u32, pub readonly runs: List<Run> }
   claim @runs.all_distinct(run => run.sensor)
 
@@ -68,7 +68,7 @@ pub fn Batch.read(file: io.File) -> Batch {
   size = file.size()
   header = Decoder.decode(read_part(file, 0, min(size, decoder.max_header_size)))
   payload_size = size - header.payload_start
-  layout.check(header.entries, payload_size)
+  layout.check_possible(header.entries, payload_size)
 
   var runs = List<Run>()
   for done, entry in header.entries {
@@ -89,9 +89,8 @@ pub fn Batch.read(file: io.File) -> Batch {
   // A change between the reads could have paired this header with another batch's payload.
   if file.stat() != stat { fail file.error(:changed) }
 
-  // These come last, so that a file which can't be read, or has changed, is rejected for that.
-  layout.check_end(header.entries, payload_size)
-  layout.check_gaps(header.entries, payload_size)
+  // This comes last, so that a file which can't be read, or has changed, is rejected for that.
+  layout.check_no_gap(header.entries, payload_size)
   Batch { hub: header.hub, base: header.base, runs }
 }
 

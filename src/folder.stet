@@ -12,7 +12,7 @@ pub type Reason =
   | dot_name
   | unreadable(FsError)
   | undecodable(Undecodable)
-  | impossible(Fault)
+  | unsound(Fault)
   | conflict(Conflict)
 
 Reason is Shown {
@@ -21,7 +21,7 @@ Reason is Shown {
       :dot_name => "its name begins with a dot"
       :unreadable(error) => unquoted_line("it can't be read: {error}")
       :undecodable(problem) => unquoted_line("{problem}")
-      :impossible(fault) => unquoted_line("{fault}")
+      :unsound(fault) => unquoted_line("{fault}")
       :conflict(conflict) => conflict.text()
     }
   }
@@ -159,7 +159,7 @@ spec fn is_fate_of(fate: Fate, file: [u8], earlier: [Accepted], allows_resends: 
       decodes_to(file, batch) and conflict.is_true_of(batch, earlier, allows_resends)
     }
     :rejected(:undecodable(problem)) => is_undecodable(file, problem)
-    :rejected(:impossible(fault)) => has_fault(file, fault)
+    :rejected(:unsound(fault)) => has_fault(file, fault)
     :rejected(:dot_name | :unreadable(_)) => false
   }
 }
@@ -252,7 +252,7 @@ fn Outcome.add_file(edit self, folder: io.Folder, name: Str) {
     return @reject(name, match failure {
       io.Error(error) => :unreadable(error.reason)
       Undecodable(problem) => :undecodable(problem)
-      Fault(fault) => :impossible(fault)
+      Fault(fault) => :unsound(fault)
     })
   }
 

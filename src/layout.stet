@@ -1,4 +1,8 @@
-// Decides whether a decoded header's counts, offsets and intervals are possible.
+// Decides whether a decoded header fits its payload, in two stages.
+//
+// A header is *possible* if its counts, offsets and intervals make sense, so that its ranges can be
+// read. It's *sound* if it's possible and also leaves no *gap*, which is 12 or more unused bytes in
+// a row, anywhere in the payload. Only a sound header gives samples.
 import ./decoder { Entry }
 
 pub const sample_size = 2
@@ -14,8 +18,8 @@ pub type Fault =
   | zero_interval(sensor: u32)
   | duplicate_sensor(sensor: u32)
   | overlap(first: u32, second: u32)
-  | trailing_bytes(count: Int)
-  | gap(count: Int, sensor: u32)
+  | gap_at_end(count: Int)
+  | gap_before(count: Int, sensor: u32)
 
 Fault is Shown {
   fn text(self) -> Text {
@@ -27,14 +31,19 @@ Fault is Shown {
       :zero_interval(sensor) => "sensor {sensor} has several samples but an interval of zero"
       :duplicate_sensor(sensor) => "sensor {sensor} is listed twice"
       :overlap(first, second) => "the ranges of sensors {first} and {second} overlap"
-      :trailing_bytes(count) => "its payload has {count} bytes after its last range"
-      :gap(count, sensor) => "its payload has {count} unused bytes before sensor {sensor}'s range"
+      :gap_at_end(count) => "its payload has {count} bytes after its last range"
+      :gap_before(count, sensor) =>
+        "its payload has {count} unused bytes before sensor {sensor}'s range"
     }
   }
 }
 
 // Where a range ends, for claims. It's kept apart from range_end, so that it checks that too.
 pub spec fn end_of(entry: Entry) -> Int { entry.offset + 2 * entry.count }
+
+pub spec fn is_sound(entries: [Entry], payload_size: Int) -> Bool {
+  is_possible(entries, payload_size) and has_no_gap(entries, payload_size)
+}
 
 pub spec fn is_possible(entries: [Entry], payload_size: Int) -> Bool {
   entries.size > 0
@@ -43,7 +52,7 @@ pub spec fn is_possible(entries: [Entry], payload_size: Int) -> Bool {
     and are_apart(entries)
 }
 
-pub spec fn is_possible_alone(entry: Entry, payload_size: Int) -> Bool {
+spec fn is_possible_alone(entry: Entry, payload_size: Int) -> Bool {
   entry.count > 0 and end_of(entry) <= payload_size and (entry.interval > 0 or entry.count == 1)
 }
 
@@ -54,11 +63,6 @@ spec fn are_apart(entries: [Entry]) -> Bool {
 }
 
 spec fn is_apart(a: Entry, b: Entry) -> Bool { end_of(a) <= b.offset or end_of(b) <= a.offset }
-
-// Some range ends within 11 bytes of the payload's end, so whatever follows it is only padding.
-pub spec fn reaches_end(entries: [Entry], payload_size: Int) -> Bool {
-  any entry in entries { payload_size - end_of(entry) <= 11 }
-}
 
 // Of any 12 bytes in a row before the limit, at least one is in a range.
 pub spec fn has_no_gap(entries: [Entry], limit: Int) -> Bool {
@@ -71,16 +75,15 @@ spec fn is_any_used(entries: [Entry], start: Int, end: Int) -> Bool {
   any entry in entries { entry.offset < end and start < end_of(entry) }
 }
 
-pub spec fn is_sound(entries: [Entry], payload_size: Int) -> Bool {
-  is_possible(entries, payload_size)
-    and reaches_end(entries, payload_size)
-    and has_no_gap(entries, payload_size)
-}
-
 // No batch can hide behind another, since even its prefix is 16 bytes.
 pub proof fn appending_is_noticed(entries: [Entry], payload_size: Size, appended: Size) {
   require appended >= 16
   claim not (is_sound(entries, payload_size) and is_sound(entries, payload_size + appended))
+
+  // The first 12 bytes that were appended are a gap.
+  prove if is_sound(entries, payload_size) {
+    not is_any_used(entries, payload_size, payload_size + 12)
+  }
 }
 
 // No file is sound with two numbers of sensors. Each entry that's left out becomes 12 bytes of
@@ -89,6 +92,11 @@ pub proof fn miscounting_is_noticed(entries: [Entry], payload_size: Size, fewer:
   require fewer < entries.size
   claim not (is_sound(entries, payload_size)
     and is_sound(entries[..fewer], payload_size + 12 * (entries.size - fewer)))
+
+  // The 12 bytes after the old payload's end are a gap.
+  prove if is_sound(entries, payload_size) {
+    not is_any_used(entries[..fewer], payload_size, payload_size + 12)
+  }
 }
 
 // Six or more of a sensor's samples can't be lost to a lowered count, wherever its range is.
@@ -123,11 +131,11 @@ pub spec fn Fault.is_true_of(self, entries: [Entry], payload_size: Int) -> Bool 
     }
     :duplicate_sensor(sensor) => is_listed_twice(sensor, entries)
     :overlap(first, second) => do_overlap(first, second, entries)
-    :trailing_bytes(count) => is_possible(entries, payload_size)  // Any other fault comes first.
+    :gap_at_end(count) => is_possible(entries, payload_size)  // Any other fault comes first.
       and count >= 12
       and is_last_end(payload_size - count, entries)
-    :gap(count, sensor) => is_possible(entries, payload_size)
-      and reaches_end(entries, payload_size)  // Trailing bytes come first too.
+    :gap_before(count, sensor) => is_possible(entries, payload_size)
+      and is_any_used(entries, payload_size - 12, payload_size)  // So does a gap at the end.
       and count >= 12
       and any entry in entries {
         entry.sensor == sensor and is_first_gap(entry.offset - count, entry.offset, entries)
@@ -164,7 +172,7 @@ spec fn share_a_byte(a: Entry, b: Entry) -> Bool {
   max(a.offset, b.offset) < min(end_of(a), end_of(b))
 }
 
-pub fn check(entries: [Entry], payload_size: Size) {
+pub fn check_possible(entries: [Entry], payload_size: Size) {
   claim succeeds == is_possible(entries, payload_size)
   claim if fails fault { fault.is_true_of(entries, payload_size) }
 
@@ -220,23 +228,20 @@ fn check_no_overlap(entries: [Entry]) {
   }
 }
 
-pub fn check_end(entries: [Entry], payload_size: Size) {
+pub fn check_no_gap(entries: [Entry], payload_size: Size) {
   proved require is_possible(entries, payload_size)
-  claim succeeds == reaches_end(entries, payload_size)
-  claim if fails fault { fault.is_true_of(entries, payload_size) }
-
-  last = entries.max_by(entry => range_end(entry)) else panic("a possible header lists a sensor")
-  trailing = payload_size - range_end(last)
-  if trailing > max_padding { fail Fault.trailing_bytes(trailing) }
-}
-
-pub fn check_gaps(entries: [Entry], payload_size: Size) {
-  proved require is_possible(entries, payload_size) and reaches_end(entries, payload_size)
   claim succeeds == has_no_gap(entries, payload_size)
   claim if fails fault { fault.is_true_of(entries, payload_size) }
 
-  var end = 0
   in_order = entries.sorted_by(entry => entry.offset)
+
+  // A gap at the end is the reason before any other.
+  last = in_order.last() else panic("a possible header lists a sensor")
+  trailing = payload_size - range_end(last)
+  prove not is_any_used(entries, range_end(last), payload_size)
+  if trailing > max_padding { fail Fault.gap_at_end(trailing) }
+
+  var end = 0
   for at, entry in in_order {
     invariant end == if at == 0 { 0 } else { range_end(in_order[at - 1]) }
     invariant every i in 0..at { range_end(in_order[i]) <= end }
@@ -244,7 +249,7 @@ pub fn check_gaps(entries: [Entry], payload_size: Size) {
 
     unused = entry.offset - end
     prove not is_any_used(entries, end, entry.offset)
-    if unused > max_padding { fail Fault.gap(unused, entry.sensor) }
+    if unused > max_padding { fail Fault.gap_before(unused, entry.sensor) }
 
     end = range_end(entry)
   }
