@@ -2,15 +2,12 @@
 import half { F16 }
 import io
 import system { FsError }
-import time
 import ./decoder { Decoder, Entry, Header, Undecodable }
 import ./layout
 
 // Seconds since 1970. A u32 base, plus a u16 count of u16 intervals, can't pass this limit.
 pub type Time = Int where 0 <= it < 1 << 33
 pub data Sample { time: Time, value: F16 }
-
-pub fn format_time(seconds: Time) -> Text { time.Timestamp.of(Moment.from_seconds(seconds)).text() }
 
 // The samples that one batch has for one sensor.
 pub type Run { pub readonly sensor: u32, pub readonly samples: List<Sample> }
@@ -183,13 +180,3 @@ fn decode_run(entry: Entry, base: u32, range: [u8]) -> Run {
 
   Run { sensor: entry.sensor, samples }
 }
-
-const negative_zero_bits: u16 = 0x8000
-
-// A float's own text drops the sign of a zero.
-pub fn format_value(value: F16) -> Text {
-  if value.bits() == negative_zero_bits { "-0" } else { "{value}" }
-}
-
-expect format_value(F16.from_bits(0x8000)) == "-0"
-expect format_value(F16.from_bits(0)) == "0"

@@ -1,7 +1,8 @@
 // The ways that a sound batch can conflict with earlier ones: how each is worded, and what has to
 // be true for it to be given. merge.stet finds them.
 import half { F16 }
-import ./batch { Batch, Sample, Time, format_time, format_value }
+import ./batch { Batch, Sample, Time }
+import ./formatting { format_time, format_value }
 import ./history { Accepted, has_bits, has_sample, is_first_with, is_last_from, repeats }
 
 // `see` is the name of the earlier batch's file, and `sent` and `kept` are two samples' bits.

@@ -1,6 +1,7 @@
 // Writes the series as CSV, by sensor and then by time.
 import io
-import ./batch { Sample, Time, format_time, format_value }
+import ./batch { Sample, Time }
+import ./formatting { format_time, format_value }
 import ./merge { Merged }
 
 const block_size = 64 * 1024
