@@ -15,6 +15,9 @@ pub type Reason =
   | unsound(Fault)
   | conflict(Conflict)
 
+// A LogLine would put a whole sentence in quotes, so those that hold no outside text are passed
+// through unquoted_line. A conflict holds a file's name, so it makes its own LogLine, which quotes
+// just that name.
 Reason is Shown {
   fn text(self) -> LogLine {
     match self {
@@ -30,9 +33,9 @@ Reason is Shown {
 // A file that wasn't accepted.
 pub type Notice = repeated(name: Text, resent: Int) | rejected(name: Text, reason: Reason)
 
-// What became of one file. Only proofs keep these.
-data Verdict { name: Text, fate: Fate }
+// What became of one file. Only proofs keep it once the file is done, as a Verdict.
 type Fate = accepted(Batch) | repeated(Batch) | rejected(Reason)
+data Verdict { name: Text, fate: Fate }
 
 pub type Outcome {
   pub readonly merged: Merged,
@@ -245,29 +248,33 @@ fn Outcome.add_file(edit self, folder: io.Folder, name: Str) {
     and is_right(verdict, old @merged.accepted, @merged.allows_resends)
   claim Decoder.decode.calls.size <= 1
 
+  fate = merge_file(edit @merged, folder, name)
+  @verdicts = proof_only(@verdicts + [Verdict { name, fate }])
+  match take fate {
+    :accepted(batch) => @samples_sent += batch.sample_count()
+    :repeated(batch) => {
+      @samples_sent += batch.sample_count()
+      @notices.push(:repeated(name, batch.sample_count()))
+    }
+    :rejected(reason) => @notices.push(:rejected(name, reason))
+  }
+}
+
+fn merge_file(edit merged: Merged, folder: io.Folder, name: Str) -> Fate {
   // This may be an upload in progress, which would sort before its hub's earlier batches.
-  if name.starts_with(".") { return @reject(name, :dot_name) }
+  if name.starts_with(".") { return :rejected(:dot_name) }
 
   batch = Batch.read(folder.open(name)) catch failure {
-    return @reject(name, match failure {
+    return :rejected(match failure {
       io.Error(error) => :unreadable(error.reason)
       Undecodable(problem) => :undecodable(problem)
       Fault(fault) => :unsound(fault)
     })
   }
 
-  added = @merged.add(name, batch) catch conflict { return @reject(name, :conflict(conflict)) }
-  @samples_sent += batch.sample_count()
+  added = merged.add(name, batch) catch conflict { return :rejected(:conflict(conflict)) }
   match added {
-    :accepted => @verdicts = proof_only(@verdicts + [Verdict { name, fate: :accepted(batch) }])
-    :repeated => {
-      @verdicts = proof_only(@verdicts + [Verdict { name, fate: :repeated(batch) }])
-      @notices.push(:repeated(name, batch.sample_count()))
-    }
+    :accepted => :accepted(batch)
+    :repeated => :repeated(batch)
   }
-}
-
-fn Outcome.reject(edit self, name: Str, reason: Reason) {
-  @verdicts = proof_only(@verdicts + [Verdict { name, fate: :rejected(reason) }])
-  @notices.push(:rejected(name, reason))
 }
