@@ -23,7 +23,7 @@ pub fn Batch.sample_count(self) -> Int { @runs.sum(run => run.samples.size) }
 
 // A file may be larger than memory, so this reads only its header and then its sensors' ranges.
 pub fn Batch.read(file: io.File) -> Batch {
-  // The Go decoder is asked once, about this file, and its refusal is passed on as it is.
+  // The Go decoder is asked once, about this file, and its failure is passed on as it is.
   claim Decoder.decode.calls.size <= 1 and (Decoder.decode called or fails io.Error)
   claim before Decoder.decode(sent) {
     every contents: List<u8> {

@@ -28,7 +28,7 @@ test "the latest time that a header can give is kept exactly" {
   expect batch.runs[0].samples.last()?.time == 8_589_737_985
 }
 
-test "a damaged batch is decoded or refused, without a panic" (position: u8, new_byte: u8?) {
+test "a damaged batch is decoded or rejected, without a panic" (position: u8, new_byte: u8?) {
   var file = encode(4, 1000, [entry(9, 2, 2), entry(7, 0, 1)], [1, 2, 3, 4, 5, 6])
   at = Int(position) % file.size
   if new_byte is some(byte) { file[at] = byte } else { file.truncate(at) }
@@ -53,7 +53,7 @@ fn sound_file(spans: [Span], first: u8, padding: Padding, filler: [u8]) -> List<
   encode(4, 1000, entries[start..] + entries[..start], payload)
 }
 
-test "an accepted batch is refused with another appended, or with any other number of sensors" (
+test "an accepted batch is rejected with another appended, or with any other number of sensors" (
   span: Span,
   more_spans: List<Span>,
   first: u8,
@@ -72,7 +72,7 @@ test "an accepted batch is refused with another appended, or with any other numb
   }
 }
 
-test "an accepted batch is refused if any one of its counts is lowered by six or more" (
+test "an accepted batch is rejected if any one of its counts is lowered by six or more" (
   span: Span,
   more_spans: List<Span>,
   first: u8,

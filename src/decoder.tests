@@ -52,7 +52,7 @@ fn number_at(file: [u8], at: Int, size: Int) -> Int {
   number
 }
 
-test "a damaged header gets the same answer, or the same refusal, as from a plain reading" {
+test "a damaged header gets the same answer, or the same failure, as from a plain reading" {
   var file = encode(1, 100, [entry(7, 0, 1), entry(8, 2, 6)], List.filled(14, u8(9)))
   file[each(0..file.size)] = each(0, 1, 3, 0x80, 0xff)
   for size in 0..=file.size {

@@ -43,9 +43,9 @@ pub type Outcome {
   samples_sent: Int,  // by the accepted and repeated batches
   verdicts: ProofOnly<List<Verdict>>,
 }
-  // Each file is merged or listed, and never both.
+  // Each file is merged or reported, and never both.
   claim identical(@merged.accepted, accepted_in(@verdicts))
-  claim @notices == listed_in(@verdicts)
+  claim @notices == notices_in(@verdicts)
   claim @samples_sent == @verdicts.sum(verdict => samples_in(verdict.fate))
 
   // The series hold every sample of a batch that wasn't rejected, with the bits that it sent.
@@ -79,9 +79,9 @@ pub fn Outcome.total(self) -> Total {
 
 proof fn verdicts_are_counted(verdicts: [Verdict]) {
   claim accepted_in(verdicts).size == verdicts.count(verdict => verdict.fate is :accepted(_))
-  claim listed_in(verdicts).count(notice => notice is :repeated(_, _))
+  claim notices_in(verdicts).count(notice => notice is :repeated(_, _))
     == verdicts.count(verdict => verdict.fate is :repeated(_))
-  claim listed_in(verdicts).count(notice => notice is :rejected(_, _))
+  claim notices_in(verdicts).count(notice => notice is :rejected(_, _))
     == verdicts.count(verdict => verdict.fate is :rejected(_))
   claim verdicts.count(verdict => verdict.fate is :accepted(_))
       + verdicts.count(verdict => verdict.fate is :repeated(_))
@@ -113,7 +113,7 @@ spec fn accepted_in(verdicts: [Verdict]) -> [Accepted] {
   })
 }
 
-spec fn listed_in(verdicts: [Verdict]) -> [Notice] {
+spec fn notices_in(verdicts: [Verdict]) -> [Notice] {
   verdicts.flat_map(verdict => match verdict.fate {
     :accepted(_) => []
     :repeated(batch) => [Notice.repeated(verdict.name, batch.sample_count())]
@@ -195,7 +195,7 @@ pub fn merge_folder(path: Path, allows_resends: Bool) -> Outcome {
     }
   }
 
-  // It's this folder that is listed and read, and no file of it can make the whole run fail.
+  // It's this folder whose entries are read, and no file of it can make the whole run fail.
   claim before io.Folder.open_to_read(opened) { opened == path }
   claim before io.Folder.list_names(listed, _) { is_opened(listed) }
   claim before io.Folder.open(from, _) { is_opened(from) }

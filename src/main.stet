@@ -1,6 +1,6 @@
 // hubmerge [--resends] [--minutes] FOLDER
 //
-// Prints the samples of a folder's batches as one series for each sensor, and lists the rejected
+// Prints the samples of a folder's batches as one series for each sensor, and reports the rejected
 // and repeated batches, and the sensors that hubs share, on standard error.
 import cli
 import io
@@ -49,7 +49,7 @@ fn main() -> u8 {
           result == 3
         } else {
           result == (if outcome.notices.any(it => it is :rejected(_, _)) { 1 } else { 0 })
-            and has_listed(outcome, allows_resends)
+            and has_reported(outcome, allows_resends)
         }
     }
 
@@ -58,12 +58,12 @@ fn main() -> u8 {
     return io.report(2, "hubmerge: {e}")
   }
 
-  is_listed = list(outcome, with_total: options.resends)
+  is_reported = report(outcome, with_total: options.resends)
   _ = csv_output.print(outcome.merged, options.minutes) catch e {
     return io.report(3, "hubmerge: the output is incomplete: {e}")
   }
 
-  if not is_listed { return 3 }
+  if not is_reported { return 3 }
   if outcome.notices.any(it => it is :rejected(_, _)) { 1 } else { 0 }
 }
 
@@ -77,7 +77,7 @@ spec fn has_printed(merged: Merged) -> Bool {
   }
 }
 
-spec fn has_listed(outcome: Outcome, with_total: Bool) -> Bool {
+spec fn has_reported(outcome: Outcome, with_total: Bool) -> Bool {
   Log.line never called
     and Stderr.write.calls.size >= outcome.notices.size
     and (every at, notice in outcome.notices { has_written(at, notice_line(notice)) })
@@ -98,10 +98,10 @@ spec fn has_written(at: Int, line: LogLine) -> Bool {
   Stderr.write.calls[at].args.bytes == line.bytes + ['\n']
 }
 
-// Returns false if a line was lost, which Log.line wouldn't tell.
-fn list(outcome: Outcome, with_total: Bool) -> Bool {
+// Writes the lines for standard error. Returns false if one was lost, which Log.line wouldn't tell.
+fn report(outcome: Outcome, with_total: Bool) -> Bool {
   claim result == not Stderr.write returned :failed(_)
-  claim if result { has_listed(outcome, with_total) }
+  claim if result { has_reported(outcome, with_total) }
 
   for notice in outcome.notices {
     if not write_line(notice_line(notice)) { return false }

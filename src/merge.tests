@@ -33,7 +33,7 @@ test "a clash on one sensor keeps the whole batch out" {
   expect merged.readings(7) == [(100, 1.0), (160, 2.0)] and merged.readings(8) == []
 }
 
-test "a refused batch doesn't become the hub's previous one" {
+test "a rejected batch doesn't become the hub's previous one" {
   var merged = Merged.new(allows_resends: false)
   expect merged.add("a", batch_of(1, 100, [(7, [1.0, 2.0])])) == :accepted
   expect merged.add("b", batch_of(1, 50, [(8, [1.0])])) fails :backward(1, 50, 100, "a")

@@ -68,7 +68,7 @@ fn has_clash(rows: [Row]) -> Bool {
   Set.of(rows.map(row => (row.sensor, row.time))).size < rows.size
 }
 
-// The two functions below list every reason that's true, since the command may give any of them.
+// The two functions below give every reason that's true, since the command may choose any of them.
 fn header_reasons(entries: [Entry], payload_size: Int) -> List<Text> {
   var reasons = List<Text>()
   for at, listed in entries {

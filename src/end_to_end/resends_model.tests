@@ -9,7 +9,7 @@ fn find_row(rows: [Row], row: Row) -> Row? {
   rows.first_where(it => it.sensor == row.sensor and it.time == row.time)
 }
 
-fn model_refusal(sending: Sending, previous: (Text, u8)?, rows: [Row], resends: Bool) -> Text? {
+fn model_rejection(sending: Sending, previous: (Text, u8)?, rows: [Row], resends: Bool) -> Text? {
   if sending.is_damaged() { return "its payload has 12 bytes after its last range" }
   if previous is some((name, base)) and sending.base < base {
     return "its base time, {model_time(sending.base)}, is before hub {sending.hub}'s previous "
@@ -43,7 +43,7 @@ fn model_result(sendings: [Sending], resends: Bool) -> CommandResult {
       stderr += "repeated {name}: {matching} resent\n"
       repeated += 1
       resent += matching
-    } else if model_refusal(sending, previous.get(sending.hub), rows, resends) is some(reason) {
+    } else if model_rejection(sending, previous.get(sending.hub), rows, resends) is some(reason) {
       stderr += "rejected {name}: {reason}\n"
       rejected += 1
     } else {
