@@ -197,7 +197,7 @@ pub fn merge_folder(path: Path, allows_resends: Bool) -> Outcome {
 
   // It's this folder whose entries are read, and no file of it can make the whole run fail.
   claim before io.Folder.open_to_read(opened) { opened == path }
-  claim before io.Folder.list_names(listed, _) { is_opened(listed) }
+  claim before io.Folder.list_names(from, _) { is_opened(from) }
   claim before io.Folder.open(from, _) { is_opened(from) }
   claim if fails {
     io.Folder.open_to_read failed _ or io.Folder.list_names failed _

@@ -1,5 +1,5 @@
 // What claims can ask about the batches that have been accepted so far, in the order that they
-// were. The program itself keeps no such list.
+// were. The program itself doesn't keep them.
 import ./batch { Batch, Run, Time }
 
 pub data Accepted { name: Text, batch: Batch }

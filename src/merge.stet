@@ -3,7 +3,7 @@
 import half { F16 }
 import ./batch { Batch, Run, Sample, Time }
 import ./conflicts { Conflict }
-import ./history { Accepted, covers, has_sample, is_first_with, is_last_from, repeats }
+import ./history { Accepted, covers, has_bits, has_sample, is_first_with, is_last_from, repeats }
 import ./series { Held, Series, Source }
 import ./sharing { Shared, Sharing, are_shared_in }
 
@@ -160,6 +160,13 @@ pub fn Merged.add(edit self, name: Str, batch: Batch) -> Added {
   }
 
   if @allows_resends and batch.runs.all(run => @is_all_resent(run)) { return :repeated }
+
+  // The batch that a conflict names really sent the bits that the series has.
+  prove every sensor: u32, time: Time {
+    if @held_at(sensor, time) is some(held) {
+      has_bits(@accepted[held.source].batch, sensor, time, held.value.bits())
+    }
+  }
 
   @check(batch)
   source = Source.of(@names.size) else panic("a billion batches don't fit in memory")
