@@ -37,7 +37,6 @@ pub spec fn Conflict.is_true_of(
   accepted: [Accepted],
   allows_resends: Bool,
 ) -> Bool {
-  opaque
   not (allows_resends and repeats(batch, accepted)) and match self {
     :backward(hub, base, previous, see) => hub == batch.hub
       and base == batch.base

@@ -39,7 +39,6 @@ pub spec fn have_right_times(rows: [Row], merged: Merged, in_minutes: Bool) -> B
 }
 
 spec fn has_right_time(row: Row, merged: Merged, in_minutes: Bool) -> Bool {
-  opaque
   taken = row.sample.time
   is_rounded = in_minutes and is_first_in_minute(row, merged)
   row.printed_time == if is_rounded { taken / 60 * 60 } else { taken }

@@ -33,7 +33,6 @@ pub spec fn is_first_with(accepted: [Accepted], at: Int, sensor: u32, time: Time
 
 // Each of the batch's samples came in an accepted batch too, with the same bits.
 pub spec fn repeats(batch: Batch, accepted: [Accepted]) -> Bool {
-  opaque
   every run in batch.runs {
     every sample in run.samples {
       any it in accepted {

@@ -71,7 +71,6 @@ pub fn Sharing.shared_sensors(self, accepted: ProofOnly<List<Accepted>>) -> List
 
 // Each sensor that accepted batches of several hubs list is there once, in order, and no other is.
 pub spec fn are_shared_in(found: [Shared], accepted: [Accepted]) -> Bool {
-  opaque
   (every i in 1..found.size { found[i - 1].sensor < found[i].sensor })
     and (every sensor: u32 {
       (any it in found { it.sensor == sensor }) == has_several_hubs(sensor, accepted)
@@ -97,7 +96,6 @@ pub spec fn Sharing.agrees_with(self, accepted: [Accepted]) -> Bool {
 }
 
 spec fn are_senders_of(senders: Senders?, sensor: u32, accepted: [Accepted]) -> Bool {
-  opaque
   known = senders else return is_only_from(none, sensor, accepted, accepted.size)
   is_sender_of(known.first, sensor, accepted, none)
     and if known.other is some(other) {
