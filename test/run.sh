@@ -29,18 +29,7 @@ expect_exit 0 "$PROGRAM" in > out
 diff expected out
 test ! -s err
 
-# Only exit code 3 tells of a lost total, or of a repeated batch's lost line.
-if [ -e /dev/full ]; then
-  mkdir retried
-  for name in first second; do
-    cp in/good retried/$name
-    expect_exit 0 "$PROGRAM" --resends retried > out
-    expect_exit 3 sh -c '"$PROGRAM" --resends retried 2> /dev/full' > out
-    diff expected out
-  done
-fi
-
-# A shared sensor leaves the exit code at 0, unless its line is lost. Hub 2 has 1 at time 61.
+# A shared sensor leaves the exit code at 0. Hub 2 has 1 at time 61.
 mkdir two
 cp in/good two/a
 {
@@ -48,12 +37,8 @@ cp in/good two/a
   printf '\0\0\0\7\0\0\0\0\0\1\0\0'
   printf '\74\0'
 } > two/b
-expect_exit 0 "$PROGRAM" two > mixed
+expect_exit 0 "$PROGRAM" two > out
 test "$(cat err)" = "shared sensor 7: hub 1 in a, hub 2 in b"
-if [ -e /dev/full ]; then
-  expect_exit 3 sh -c '"$PROGRAM" two 2> /dev/full' > out
-  diff mixed out
-fi
 
 # A link isn't followed, and a pipe doesn't hang the command.
 ln -s good in/link
@@ -87,10 +72,29 @@ END
 
 expect_exit 2 "$PROGRAM" missing
 expect_exit 2 "$PROGRAM" in/good
-if [ -e /dev/full ]; then
-  expect_exit 3 "$PROGRAM" in > /dev/full
 
-  # The list of rejections is output too. If only that is lost, the series are still printed.
-  expect_exit 3 sh -c '"$PROGRAM" in 2> /dev/full' > out
+# The rest is about lost output, and needs a device that's always full.
+[ -e /dev/full ] || exit 0
+
+expect_exit 3 "$PROGRAM" in > /dev/full
+
+# If only standard error is lost, the series are still printed, and just exit code 3 tells of it.
+# The first argument is the exit code when nothing is lost, and the rest are the program's.
+expect_lost_report() {
+  usual_code=$1
+  shift
+  expect_exit "$usual_code" "$PROGRAM" "$@" > usual
+  expect_exit 3 sh -c '"$PROGRAM" "$@" 2> /dev/full' sh "$@" > out
+  diff usual out
+}
+
+expect_lost_report 1 in  # rejected batches
+diff expected out
+expect_lost_report 0 two  # a shared sensor
+
+mkdir retried
+for name in first second; do  # the total alone, and then a repeated batch too
+  cp in/good retried/$name
+  expect_lost_report 0 --resends retried
   diff expected out
-fi
+done
