@@ -3,14 +3,15 @@
 import ./batch { Batch }
 import ./history { Accepted }
 
-// An accepted batch that lists a sensor. All of its sensors point to one copy of its file's name.
-pub data Sender { hub: u32, name: Frozen<Text> }
+// An accepted batch that lists a sensor. There may be millions of sensors, so those of one batch
+// all point to one copy of this.
+pub data Sender { hub: u32, name: Text }
 
 // A sensor's first sender, and its first from another hub.
-pub data Shared { sensor: u32, first: Sender, other: Sender }
+pub data Shared { sensor: u32, first: Frozen<Sender>, other: Frozen<Sender> }
 
 // The same two for any sensor so far, which may not be shared yet.
-data Senders { first: Sender, other: Sender? }
+data Senders { first: Frozen<Sender>, other: Frozen<Sender>? }
 
 pub type Sharing { by_sensor: Map<u32, Senders> }
 
@@ -26,7 +27,7 @@ pub fn Sharing.add(edit self, name: Str, batch: Batch) {
     if (old self).agrees_with(earlier) { @agrees_with(earlier + [Accepted { name, batch }]) }
   }
 
-  sender = Sender { hub: batch.hub, name: Frozen.of(copy name) }
+  sender = Frozen.of(Sender { hub: batch.hub, name })
   for done, run in batch.runs {
     invariant every sensor: u32 {
       @by_sensor.get(sensor)
@@ -105,7 +106,7 @@ spec fn are_senders_of(senders: Senders?, sensor: u32, accepted: [Accepted]) -> 
     }
 }
 
-spec fn with_sender(senders: Senders?, sender: Sender) -> Senders {
+spec fn with_sender(senders: Senders?, sender: Frozen<Sender>) -> Senders {
   known = senders else return Senders { first: sender, other: none }
   if known.other is none and known.first.hub != sender.hub {
     Senders { ..known, other: sender }
@@ -118,7 +119,7 @@ spec fn is_sender_of(sender: Sender, sensor: u32, accepted: [Accepted], left_out
   any at, it in accepted {
     is_first_to_list(accepted, at, sensor, left_out)
       and it.batch.hub == sender.hub
-      and it.name == sender.name.value
+      and it.name == sender.name
   }
 }
 
